@@ -1,0 +1,17 @@
+# Notes
+
+## Open questions about the spec
+- **What is in a cell record?** The spec only says that it's small. Here it's four bytes: a surface, a level of dirt and a count of visits. Five of those, with their coordinates and a link, fill a 64-byte line exactly, so the table isn't generic in its record.
+- **Is the steering budget enforced?** The spec says that the table reports its worst operation "for comparison". So the table never refuses a cell to stay within a budget, and the caller does the comparing.
+- **Can a cell be removed?** The spec speaks only of growth, so it can't. It can be overwritten.
+
+## Rules that must always hold
+1. When I look up a cell, I get the last record that I stored there, or nothing if I stored none, at any stage of a round of splits.
+2. A split never loses one of my cells, and never makes two of one.
+3. Storing a cell splits at most one bucket, and that's the next one in turn.
+4. The map never stops to copy itself: storing a cell leaves alone every bucket outside its own chain and the chain that's split.
+5. No lookup or insertion has touched more buckets than the table tells me.
+
+## Other rules that a user would notice
+- Every pair of 32-bit signed coordinates is a valid point. None is reserved to mean "empty".
+- Overwriting a cell never splits a bucket.
