@@ -1,0 +1,101 @@
+// Decides which bucket a point belongs in.
+import ./grid { Point }
+
+// A tile is a square of 8 by 8 cells.
+const tile_bits = 3
+const tile_mask: u64 = (1 << tile_bits) - 1
+
+// Scatters the tiles at random, but sends the cells of one tile to 64 neighboring buckets, one to
+// each. A vacuum's next cell is beside its last, so it's usually in the same 4 KB of memory.
+pub fn hash(point: Point, seed: u64) -> u64 {
+  x = u64(u32.wrap(point.x))
+  y = u64(u32.wrap(point.y))
+  tile = (x >> tile_bits) | ((y >> tile_bits) << 32)
+  place_in_tile = (x & tile_mask) | ((y & tile_mask) << tile_bits)
+  mix(tile ^ seed) ^ place_in_tile
+}
+
+// This is the finalizer of SplitMix64, in which each bit of the input affects all of the result.
+fn mix(bits: u64) -> u64 {
+  first = (bits ^ (bits >> 30)) *% 0xbf58_476d_1ce4_e5b9
+  second = (first ^ (first >> 27)) *% 0x94d0_49bb_1331_11eb
+  second ^ (second >> 31)
+}
+
+// How far the table has come in a round of splits. A round starts with `width` buckets and splits
+// each of them in turn, so that the next round is twice as wide.
+pub type Round { pub readonly width: Size, pub readonly next_to_split: Size }
+  claim @width.is_power_of_two() and @next_to_split < @width
+
+pub fn Round.first() -> Round {
+  claim result.bucket_count() == 1
+
+  Round { width: 1, next_to_split: 0 }
+}
+
+pub fn Round.bucket_count(self) -> Int { @width + @next_to_split }
+
+// Returns the bucket at the head of the chain that a hash belongs in.
+pub fn Round.home(self, hashed: u64) -> Int {
+  claim 0 <= result < @bucket_count()
+  claim result == textbook_home(hashed, @width, @next_to_split)
+
+  proof one_more_bit(hashed, @width)
+
+  // Whether the bucket has been split can't be predicted, so this avoids a branch on it.
+  after_round = @home_after_round(hashed)
+  after_round - @width * Int(after_round >= @bucket_count())
+}
+
+// Whether a hash leaves for the new bucket when this round splits the one that it's in.
+pub fn Round.moves(self, hashed: u64) -> Bool { @home_after_round(hashed) >= @width }
+
+fn Round.home_after_round(self, hashed: u64) -> Int {
+  claim result == hashed % (2 * u64(@width))
+
+  Int(hashed & (2 * u64(@width) - 1))
+}
+
+pub fn Round.after_split(self) -> Round {
+  claim result.bucket_count() == @bucket_count() + 1
+  claim result.next_to_split == (@next_to_split + 1) % @width
+
+  if @next_to_split + 1 < @width {
+    Round { width: @width, next_to_split: @next_to_split + 1 }
+  } else {
+    Round { width: 2 * @width, next_to_split: 0 }
+  }
+}
+
+// A split strands no entry: the only hashes whose home changes are those that `moves` picks from
+// the bucket being split, and their home is then the new bucket.
+pub proof fn only_the_split_bucket_moves(round: Round, hashed: u64) {
+  require round.width < 1 << 56  // No Size is larger, so a round that wide has none after it.
+
+  claim if round.home(hashed) == round.next_to_split and round.moves(hashed) {
+    round.after_split().home(hashed) == round.bucket_count()
+  } else {
+    round.after_split().home(hashed) == round.home(hashed)
+  }
+
+  one_more_bit(hashed, round.width)
+}
+
+// Linear hashing's rule: a bucket that has been split in this round uses one more bit of the hash.
+spec fn textbook_home(hashed: Int, width: Int, next_to_split: Int) -> Int {
+  if hashed % width < next_to_split { hashed % (2 * width) } else { hashed % width }
+}
+
+proof fn one_more_bit(hashed: Int, width: Int) {
+  require hashed >= 0, width > 0
+
+  claim hashed % (2 * width) == hashed % width or hashed % (2 * width) == hashed % width + width
+
+  quotient = hashed / (2 * width)
+  remainder = hashed % (2 * width)
+  if remainder < width {
+    division_is_unique(hashed, width, 2 * quotient, remainder)
+  } else {
+    division_is_unique(hashed, width, 2 * quotient + 1, remainder - width)
+  }
+}
