@@ -1,0 +1,76 @@
+fn at(x: Int, y: Int) -> Point { Point { x: i32(x), y: i32(y) } }
+
+// Returns a record that tells one write from another.
+fn numbered(number: Int) -> Cell { Cell { visits: u16(number) } }
+
+// The plain version of the table is a Map. This expects the table to have exactly its entries, and
+// each of them once.
+fn expect_same_cells(map: GridTable, plain: Map<Point, Cell>) {
+  var listed = Map<Point, Cell>()
+  map.each((point, cell) => {
+    expect not listed.has(point)
+    listed[point] = cell
+  })
+
+  expect listed == plain and map.size == plain.size
+  for point, cell in plain { expect map.get(point) == cell }
+}
+
+test "a lookup returns the last record that was stored" {
+  var map = GridTable.new()
+  expect map.get(at(0, 0)) is none
+  expect map.put(at(3, -4), Cell { surface: :carpet, dirt: 80 }) is none
+  expect map.put(at(3, -4), Cell { visits: 1 }) == Cell { surface: :carpet, dirt: 80 }
+  expect map.get(at(3, -4)) == Cell { visits: 1 }
+  expect map.get(at(-4, 3)) is none and map.size == 1
+}
+
+test "the ends of the grid are cells like any other" (seed: u64) {
+  edges = [-2_147_483_648, -1, 0, 1, 2_147_483_647]
+  var map = GridTable.new(seed), plain = Map<Point, Cell>()
+  for x in edges {
+    for y in edges {
+      cell = numbered(plain.size)
+      map.put(at(x, y), cell)
+      plain[at(x, y)] = cell
+    }
+  }
+
+  expect_same_cells(map, plain)
+}
+
+// The coordinates are few so that steps overlap. A row or a column is enough to cause many splits.
+type Near = Int where -8 <= it <= 8
+type Step = put(Near, Near, Cell) | get(Near, Near) | row(Near, Cell) | column(Near, Cell)
+
+test "the table agrees with a plain Map" (seed: u64, steps: List<Step>) {
+  var map = GridTable.new(seed), plain = Map<Point, Cell>()
+  for step in steps {
+    match step {
+      :put(x, y, cell) => put_in_both(edit map, edit plain, at(x, y), cell)
+      :get(x, y) => expect map.get(at(x, y)) == plain.get(at(x, y))
+      :row(y, cell) => for x in -20..20 { put_in_both(edit map, edit plain, at(x, y), cell) }
+      :column(x, cell) => for y in -20..20 { put_in_both(edit map, edit plain, at(x, y), cell) }
+    }
+  }
+
+  expect_same_cells(map, plain)
+}
+
+fn put_in_both(edit map: GridTable, edit plain: Map<Point, Cell>, point: Point, cell: Cell) {
+  expect map.put(point, cell) == plain.get(point)
+  plain[point] = cell
+}
+
+data Found { point: Point }
+
+test "each stops at its closure's first failure" {
+  var map = GridTable.new(), calls = 0
+  for x in 0..20 { map.put(at(x, 0), Cell {}) }
+  expect map.each((point, _) => {
+    calls += 1
+    fail Found { point }
+  }) fails Found { .. }
+
+  expect calls == 1
+}

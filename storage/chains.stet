@@ -1,0 +1,53 @@
+// Numbered chains of buckets. Which chain a point belongs in is for the caller to say.
+import ../grid { Cell, Point }
+import ./bucket { Bucket }
+import ./overflow { Overflow }
+import ./segments { Segments }
+
+pub type Chains { pub readonly heads: Segments, pub readonly overflow: Overflow }
+
+// Starts with one empty chain.
+pub fn Chains.new() -> Chains {
+  var heads = Segments.new()
+  heads.push(Bucket.empty())
+  Chains { heads, overflow: Overflow.new() }
+}
+
+pub fn Chains.get(self, chain: Size, point: Point) -> Cell? {
+  head = @heads.at(chain)
+  if head.find(point) is some(slot) { return head.cells[slot] }
+
+  var next = head.next()
+  while next is some(link) {
+    spill = @overflow.at(link)
+    if spill.find(point) is some(slot) { return spill.cells[slot] }
+    next = spill.next()
+  }
+
+  none
+}
+
+// Stores a cell, and returns the one that it replaced.
+pub fn Chains.put(edit self, chain: Size, point: Point, cell: Cell) -> Cell? {
+  edit head = @heads.at(chain)
+  if head.find(point) is some(slot) { return replace(edit head.cells[slot], cell) }
+
+  var next = head.next()
+  while next is some(link) {
+    edit spill = @overflow.at(link)
+    if spill.find(point) is some(slot) { return replace(edit spill.cells[slot], cell) }
+    next = spill.next()
+  }
+
+  _ = @overflow.add(edit head, point, cell)
+  none
+}
+
+pub fn Chains.each_bucket<E>(self, chain: Size, visit: fn(Bucket) fails E) fails E {
+  visit(@heads.at(chain))
+  var next = @heads.at(chain).next()
+  while next is some(link) {
+    visit(@overflow.at(link))
+    next = @overflow.at(link).next()
+  }
+}
