@@ -1,3 +1,5 @@
+import random
+
 fn at(x: Int, y: Int) -> Point { Point { x: i32(x), y: i32(y) } }
 
 // Returns a record that tells one write from another.
@@ -73,4 +75,49 @@ test "each stops at its closure's first failure" {
   }) fails Found { .. }
 
   expect calls == 1
+}
+
+test "every cell is there exactly once at each stage of six rounds of splits" (seed: u64) {
+  var map = GridTable.new(seed), plain = Map<Point, Cell>()
+  for number in 0..200 {
+    put_in_both(
+      edit map,
+      edit plain,
+      at(number % 15 * 3 - 20, number / 15 * 3 - 20),
+      numbered(number),
+    )
+    expect map.bucket_count() == number / 3 + 1
+    if number % 3 == 0 { expect_same_cells(map, plain) }
+  }
+}
+
+// Returns points whose hashes agree in their low six bits, so that they share one chain until the
+// table has over 64 buckets.
+fn colliding_points(count: Size, seed: u64) -> List<Point> {
+  List.filled_by(count, tile => {
+    place = Int(hash(at(tile * 8, 0), seed) % 64)
+    at(tile * 8 + place % 8, place / 8)
+  })
+}
+
+test "a very long chain survives being split and overwritten" (seed: u64) {
+  var map = GridTable.new(seed), plain = Map<Point, Cell>()
+  points = colliding_points(400, seed)
+  for number, point in points {
+    put_in_both(edit map, edit plain, point, numbered(number))
+    put_in_both(edit map, edit plain, points[number / 2], numbered(1000 + number))
+  }
+
+  expect_same_cells(map, plain)
+}
+
+test "a map of many segments agrees with a plain Map" {
+  var map = GridTable.new(), plain = Map<Point, Cell>(), rng = random.new(1)
+  for number in 0..200_000 {
+    point = at(rng.between(-300, 300), rng.between(-300, 300))
+    put_in_both(edit map, edit plain, point, numbered(number % 60_000))
+  }
+
+  expect map.chains.overflow.buckets.size > 4096
+  expect_same_cells(map, plain)
 }

@@ -43,6 +43,25 @@ pub fn Chains.put(edit self, chain: Size, point: Point, cell: Cell) -> Cell? {
   none
 }
 
+// Adds a chain at the end, and gives it the entries of an existing one that `moves` picks.
+pub fn Chains.split(edit self, chain: Size, moves: fn(Point) -> Bool) {
+  // Each overflow bucket is released before its entries are dealt out. That way the two halves are
+  // built from the old chain's own buckets, and never need another from the pool.
+  var halves = [Bucket.empty(); 2], source = @heads.at(chain)
+  loop {
+    for slot in 0..source.size() {
+      point = source.points[slot]
+      _ = @overflow.add(edit halves[Int(moves(point))], point, source.cells[slot])
+    }
+
+    link = source.next() else break
+    source = @overflow.release(link)
+  }
+
+  @heads.at(chain) = halves[0]
+  @heads.push(halves[1])
+}
+
 pub fn Chains.each_bucket<E>(self, chain: Size, visit: fn(Bucket) fails E) fails E {
   visit(@heads.at(chain))
   var next = @heads.at(chain).next()
