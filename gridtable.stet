@@ -17,7 +17,11 @@ pub type Cell = grid.Cell
 const max_load = 3
 
 pub type GridTable {
-  pub readonly size: Size,  // the number of cells that have a record
+  // The number of cells that have a record.
+  pub readonly size: Size,
+  // The most buckets that any one `get` or `put` has read or written. A lookup needn't update it,
+  // since it reads one chain, and the `put` that made that chain touched every bucket in it.
+  pub readonly most_touched: Int,
   seed: u64,
   round: Round,
   chains: Chains,
@@ -27,7 +31,7 @@ pub type GridTable {
 
 // The seed chooses the hash. It changes which cells share a bucket, and never what a lookup finds.
 pub fn GridTable.new(seed: u64 = 0) -> GridTable {
-  GridTable { size: 0, seed, round: Round.first(), chains: Chains.new() }
+  GridTable { size: 0, most_touched: 1, seed, round: Round.first(), chains: Chains.new() }
 }
 
 // Returns the last record that was stored at a point.
@@ -40,16 +44,22 @@ pub fn GridTable.put(edit self, point: Point, cell: Cell) -> ignorable Cell? {
   claim (@bucket_count() > (old self).bucket_count())
     == (@size > max_load * (old self).bucket_count())
   claim @size == old @size + Int(result is none)
+  claim @most_touched >= old @most_touched
 
-  replaced = @chains.put(@home(point), point, cell)
-  if replaced is none {
-    @size += 1
-    if @size > max_load * @round.bucket_count() {
-      @chains.split(@round.next_to_split, stored => @round.moves(hash(stored, @seed)))
-      @round = @round.after_split()
-    }
+  home = @home(point)
+  (replaced, walked) = @chains.put(home, point, cell)
+  if replaced is none { @size += 1 }
+
+  var touched = walked
+  if @size > max_load * @round.bucket_count() {
+    length = @chains.split(@round.next_to_split, stored => @round.moves(hash(stored, @seed)))
+
+    // If the cell went into the chain that's split, then only the new head hasn't been counted.
+    touched += if home == @round.next_to_split { 1 } else { length + 1 }
+    @round = @round.after_split()
   }
 
+  @most_touched = max(@most_touched, touched)
   replaced
 }
 

@@ -1,4 +1,5 @@
 import random
+import ./storage/segments { Segments }
 
 fn at(x: Int, y: Int) -> Point { Point { x: i32(x), y: i32(y) } }
 
@@ -120,4 +121,67 @@ test "a map of many segments agrees with a plain Map" {
 
   expect map.chains.overflow.buckets.size > 4096
   expect_same_cells(map, plain)
+}
+
+type Place = head(Int) | spill(Int)
+
+fn GridTable.places_in(self, chain: Size) -> Set<Place> {
+  var places = Set<Place>(), next = @chains.heads.at(chain).next()
+  places.add(:head(chain))
+  while next is some(link) {
+    places.add(:spill(link))
+    next = @chains.overflow.at(link).next()
+  }
+
+  places
+}
+
+fn changed_or_new(before: Segments, after: Segments) -> List<Int> {
+  List.filled_by(after.size, i => i).filter(i => i >= before.size or before.at(i) != after.at(i))
+}
+
+// Finds what a change wrote by comparing all of the buckets, and not by asking the table.
+fn places_written(before: Chains, after: Chains) -> Set<Place> {
+  heads = changed_or_new(before.heads, after.heads)
+  spills = changed_or_new(before.overflow.buckets, after.overflow.buckets)
+  Set.of(heads.map(i => Place.head(i)) + spills.map(i => Place.spill(i)))
+}
+
+// Half of these share one long chain, and the rest are scattered.
+fn mixed_points(seed: u64) -> List<Point> {
+  var points = colliding_points(100, seed) + List.filled_by(100, i => at(-9 * i, -9))
+  var rng = random.new(seed)
+  rng.shuffle(edit points)
+  points
+}
+
+test "an insertion touches the buckets that it reports, and no other chain's" (seed: u64) {
+  var map = GridTable.new(seed)
+  for point in mixed_points(seed) {
+    before = map
+    map.most_touched = 0
+    map.put(point, Cell {})
+
+    own_chains = [before.home(point), before.round.next_to_split]
+    written = places_written(before.chains, map.chains)
+    for chain in 0..before.bucket_count() {
+      expect own_chains.has(chain) or not written.has_any(before.places_in(chain))
+    }
+
+    var touched = written.union(before.places_in(own_chains[0]))
+    if map.bucket_count() > before.bucket_count() {
+      touched.add_all(before.places_in(own_chains[1]))
+    }
+
+    expect map.most_touched == touched.size
+  }
+}
+
+test "no lookup can touch more buckets than the table reports" (seed: u64) {
+  var map = GridTable.new(seed)
+  expect map.most_touched == 1
+  for point in mixed_points(seed) {
+    map.put(point, Cell {})
+    for chain in 0..map.bucket_count() { expect map.places_in(chain).size <= map.most_touched }
+  }
 }

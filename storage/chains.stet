@@ -27,27 +27,29 @@ pub fn Chains.get(self, chain: Size, point: Point) -> Cell? {
   none
 }
 
-// Stores a cell, and returns the one that it replaced.
-pub fn Chains.put(edit self, chain: Size, point: Point, cell: Cell) -> Cell? {
+// Stores a cell, and returns the one that it replaced and the number of buckets that it touched.
+pub fn Chains.put(edit self, chain: Size, point: Point, cell: Cell) -> (Cell?, Int) {
   edit head = @heads.at(chain)
-  if head.find(point) is some(slot) { return replace(edit head.cells[slot], cell) }
+  if head.find(point) is some(slot) { return (replace(edit head.cells[slot], cell), 1) }
 
-  var next = head.next()
+  var next = head.next(), touched = 1
   while next is some(link) {
     edit spill = @overflow.at(link)
-    if spill.find(point) is some(slot) { return replace(edit spill.cells[slot], cell) }
+    touched += 1
+    if spill.find(point) is some(slot) { return (replace(edit spill.cells[slot], cell), touched) }
     next = spill.next()
   }
 
-  _ = @overflow.add(edit head, point, cell)
-  none
+  took_bucket = @overflow.add(edit head, point, cell)
+  (none, touched + Int(took_bucket))
 }
 
 // Adds a chain at the end, and gives it the entries of an existing one that `moves` picks.
-pub fn Chains.split(edit self, chain: Size, moves: fn(Point) -> Bool) {
+// Returns the old chain's length. Its buckets and the new head are the only ones touched.
+pub fn Chains.split(edit self, chain: Size, moves: fn(Point) -> Bool) -> Int {
   // Each overflow bucket is released before its entries are dealt out. That way the two halves are
   // built from the old chain's own buckets, and never need another from the pool.
-  var halves = [Bucket.empty(); 2], source = @heads.at(chain)
+  var halves = [Bucket.empty(); 2], source = @heads.at(chain), length = 1
   loop {
     for slot in 0..source.size() {
       point = source.points[slot]
@@ -56,10 +58,12 @@ pub fn Chains.split(edit self, chain: Size, moves: fn(Point) -> Bool) {
 
     link = source.next() else break
     source = @overflow.release(link)
+    length += 1
   }
 
   @heads.at(chain) = halves[0]
   @heads.push(halves[1])
+  length
 }
 
 pub fn Chains.each_bucket<E>(self, chain: Size, visit: fn(Bucket) fails E) fails E {
