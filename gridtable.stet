@@ -6,6 +6,7 @@ pub module
 
 import ./grid
 import ./hashing { Round, hash }
+import ./storage/bucket { bytes_per_bucket }
 import ./storage/chains { Chains }
 
 pub type Point = grid.Point
@@ -73,6 +74,33 @@ pub fn GridTable.each<E>(self, visit: fn(Point, Cell) fails E) fails E {
     @chains.each_bucket(chain, bucket => {
       for slot in 0..bucket.size() { visit(bucket.points[slot], bucket.cells[slot]) }
     })
+  }
+}
+
+// How a table's buckets are being used.
+pub data Survey {
+  chains_by_length: List<Int>,  // item 0 counts the chains of one bucket, item 1 those of two, ...
+  overflow_in_use: Int,
+  overflow_spare: Int,  // freed by splits, and waiting to be reused
+  bucket_bytes: Int,
+}
+
+// Measures the chains. Like `each`, this reads the whole table.
+pub fn GridTable.survey(self) -> Survey {
+  var chains_by_length = List<Int>()
+  for chain in 0..@bucket_count() {
+    var length = 0
+    @chains.each_bucket(chain, _ => { length += 1 })
+    chains_by_length.grow_to(length, 0)
+    chains_by_length[length - 1] += 1
+  }
+
+  overflow = @chains.overflow
+  Survey {
+    chains_by_length,
+    overflow_in_use: overflow.buckets.size - overflow.spare,
+    overflow_spare: overflow.spare,
+    bucket_bytes: bytes_per_bucket * (@bucket_count() + overflow.buckets.size),
   }
 }
 

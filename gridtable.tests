@@ -185,3 +185,49 @@ test "no lookup can touch more buckets than the table reports" (seed: u64) {
     for chain in 0..map.bucket_count() { expect map.places_in(chain).size <= map.most_touched }
   }
 }
+
+test "a survey counts the chains by their length" {
+  var map = GridTable.new()
+  for point in colliding_points(11, 0) { map.put(point, Cell {}) }
+  expect map.survey() == Survey {
+    chains_by_length: [3, 0, 1],
+    overflow_in_use: 2,
+    overflow_spare: 0,
+    bucket_bytes: 6 * 64,
+  }
+}
+
+test "every overflow bucket is either in a chain or spare" (seed: u64) {
+  var map = GridTable.new(seed)
+  for point in mixed_points(seed) {
+    map.put(point, Cell {})
+    survey = map.survey()
+    var linked = 0
+    for spills, chains in survey.chains_by_length { linked += spills * chains }
+    expect survey.overflow_in_use == linked
+  }
+}
+
+type Shape = square | row | column | diagonal | lattice | far_apart
+
+fn Shape.point(self, number: Int) -> Point {
+  (x, y) = (number % 256 - 128, number / 256 - 128)
+  match self {
+    :square => at(x, y)
+    :row => at(number, 0)
+    :column => at(0, -number)
+    :diagonal => at(number, number)
+    :lattice => at(8 * x, 8 * y)
+    :far_apart => at(x * (1 << 23), y * (1 << 23))
+  }
+}
+
+// Chains are longest near the end of a round, which is where 48,000 cells leave the table. A random
+// hash would then give some chain more than five buckets about once in a million tables.
+test "chains stay short for regular shapes" {
+  shape = each(Shape.all)
+  var map = GridTable.new()
+  for number in 0..48_000 { map.put(shape.point(number), Cell {}) }
+  expect map.size == 48_000
+  expect map.survey().chains_by_length.size <= 5 and map.most_touched <= 10
+}

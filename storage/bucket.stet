@@ -1,6 +1,7 @@
 // One cache line of the table.
 import ../grid { Cell, Point }
 
+pub const bytes_per_bucket = 64
 pub const slots_per_bucket = 5
 const size_bits = 3
 const size_mask: u32 = (1 << size_bits) - 1
