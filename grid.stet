@@ -7,3 +7,13 @@ pub type Surface = floor | carpet | obstacle | drop
 
 // What's known about a cell. It has to stay at four bytes for a bucket to fit in a cache line.
 pub data Cell { surface: Surface = :floor, dirt: u8 = 0, visits: u16 = 0 }
+
+// A point as the table stores it, with x in the low half, so that one instruction compares two.
+pub type Key = distinct u64
+
+pub fn key_of(point: Point) -> Key { Key(u64(u32.wrap(point.x)) | (u64(u32.wrap(point.y)) << 32)) }
+
+pub fn point_of(key: Key) -> Point { Point { x: i32.wrap(u64(key)), y: i32.wrap(u64(key) >> 32) } }
+
+// So no two points share a key.
+pub proof fn a_key_keeps_its_point(point: Point) { claim point_of(key_of(point)) == point }

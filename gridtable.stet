@@ -4,7 +4,7 @@
 
 pub module
 
-import ./grid
+import ./grid { key_of, point_of }
 import ./hashing { Round, hash }
 import ./storage/bucket { bytes_per_bucket }
 import ./storage/chains { Chains }
@@ -36,7 +36,7 @@ pub fn GridTable.new(seed: u64 = 0) -> GridTable {
 }
 
 // Returns the last record that was stored at a point.
-pub fn GridTable.get(self, point: Point) -> Cell? { @chains.get(@home(point), point) }
+pub fn GridTable.get(self, point: Point) -> Cell? { @chains.get(@home(point), key_of(point)) }
 
 // Stores a record, and returns the one that it replaced.
 pub fn GridTable.put(edit self, point: Point, cell: Cell) -> ignorable Cell? {
@@ -48,7 +48,7 @@ pub fn GridTable.put(edit self, point: Point, cell: Cell) -> ignorable Cell? {
   claim @most_touched >= old @most_touched
 
   home = @home(point)
-  (replaced, walked) = @chains.put(home, point, cell)
+  (replaced, walked) = @chains.put(home, key_of(point), cell)
   if replaced is none { @size += 1 }
 
   var touched = walked
@@ -72,7 +72,7 @@ pub fn GridTable.bucket_count(self) -> Size { @chains.heads.size }
 pub fn GridTable.each<E>(self, visit: fn(Point, Cell) fails E) fails E {
   for chain in 0..@bucket_count() {
     @chains.each_bucket(chain, bucket => {
-      for slot in 0..bucket.size() { visit(bucket.points[slot], bucket.cells[slot]) }
+      for slot in 0..bucket.size() { visit(point_of(bucket.keys[slot]), bucket.cells[slot]) }
     })
   }
 }
@@ -104,4 +104,4 @@ pub fn GridTable.survey(self) -> Survey {
   }
 }
 
-fn GridTable.home(self, point: Point) -> Size { @round.home(hash(point, @seed)) }
+fn GridTable.home(self, point: Point) -> Size { @round.home(hash(key_of(point), @seed)) }

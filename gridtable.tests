@@ -96,7 +96,7 @@ test "every cell is there exactly once at each stage of six rounds of splits" (s
 // table has over 64 buckets.
 fn colliding_points(count: Size, seed: u64) -> List<Point> {
   List.filled_by(count, tile => {
-    place = Int(hash(at(tile * 8, 0), seed) % 64)
+    place = Int(hash(key_of(at(tile * 8, 0)), seed) % 64)
     at(tile * 8 + place % 8, place / 8)
   })
 }

@@ -1,5 +1,5 @@
-// Decides which bucket a point belongs in.
-import ./grid { Point }
+// Decides which bucket a key belongs in.
+import ./grid { Key }
 
 // A tile is a square of 8 by 8 cells.
 const tile_bits = 3
@@ -7,11 +7,10 @@ const tile_mask: u64 = (1 << tile_bits) - 1
 
 // Scatters the tiles at random, but sends the cells of one tile to 64 neighboring buckets, one to
 // each. A vacuum's next cell is beside its last, so it's usually in the same 4 KB of memory.
-pub fn hash(point: Point, seed: u64) -> u64 {
-  x = u64(u32.wrap(point.x))
-  y = u64(u32.wrap(point.y))
-  tile = (x >> tile_bits) | ((y >> tile_bits) << 32)
-  place_in_tile = (x & tile_mask) | ((y & tile_mask) << tile_bits)
+pub fn hash(key: Key, seed: u64) -> u64 {
+  bits = u64(key)
+  tile = bits & ~(tile_mask | (tile_mask << 32))
+  place_in_tile = (bits & tile_mask) | (((bits >> 32) & tile_mask) << tile_bits)
   mix(tile ^ seed) ^ place_in_tile
 }
 

@@ -1,3 +1,5 @@
+import ./grid { Point, key_of }
+
 test "buckets are split in turn, and each round is twice as wide as the last" {
   var round = Round.first(), order = List<Int>()
   for _ in 0..9 {
@@ -20,7 +22,8 @@ test "the cells of a tile go to 64 neighboring buckets" (column: i16, row: i16, 
   var hashes = List<u64>()
   for y in 0..8 {
     for x in 0..8 {
-      hashes.push(hash(Point { x: i32(Int(column) * 8 + x), y: i32(Int(row) * 8 + y) }, seed))
+      point = Point { x: i32(Int(column) * 8 + x), y: i32(Int(row) * 8 + y) }
+      hashes.push(hash(key_of(point), seed))
     }
   }
 

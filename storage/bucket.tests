@@ -1,8 +1,8 @@
 test "an unused slot isn't mistaken for the origin" {
-  origin = Point { x: 0, y: 0 }
+  origin = Key(0)
   var bucket = Bucket.empty()
   expect bucket.find(origin) is none
-  bucket.push(Point { x: 0, y: 1 }, Cell {})
+  bucket.push(Key(1), Cell {})
   expect bucket.find(origin) is none
   bucket.push(origin, Cell {})
   expect bucket.find(origin) == 1
@@ -12,7 +12,7 @@ test "a full bucket keeps its size beside the smallest and the largest link" {
   link: Link = each(0, (1 << 29) - 2)
   var bucket = Bucket.empty()
   bucket.set_next(link)
-  for x in 0..5 { bucket.push(Point { x: i32(x), y: -1 }, Cell {}) }
+  for x in 0..5 { bucket.push(Key(u64(x)), Cell {}) }
   expect bucket.size() == 5 and not bucket.has_room() and bucket.next() == link
 
   bucket.set_next(none)

@@ -1,5 +1,5 @@
-// Numbered chains of buckets. Which chain a point belongs in is for the caller to say.
-import ../grid { Cell, Point }
+// Numbered chains of buckets. Which chain a key belongs in is for the caller to say.
+import ../grid { Cell, Key }
 import ./bucket { Bucket }
 import ./overflow { Overflow }
 import ./segments { Segments }
@@ -13,14 +13,14 @@ pub fn Chains.new() -> Chains {
   Chains { heads, overflow: Overflow.new() }
 }
 
-pub fn Chains.get(self, chain: Size, point: Point) -> Cell? {
+pub fn Chains.get(self, chain: Size, key: Key) -> Cell? {
   head = @heads.at(chain)
-  if head.find(point) is some(slot) { return head.cells[slot] }
+  if head.find(key) is some(slot) { return head.cells[slot] }
 
   var next = head.next()
   while next is some(link) {
     spill = @overflow.at(link)
-    if spill.find(point) is some(slot) { return spill.cells[slot] }
+    if spill.find(key) is some(slot) { return spill.cells[slot] }
     next = spill.next()
   }
 
@@ -28,32 +28,32 @@ pub fn Chains.get(self, chain: Size, point: Point) -> Cell? {
 }
 
 // Stores a cell, and returns the one that it replaced and the number of buckets that it touched.
-pub fn Chains.put(edit self, chain: Size, point: Point, cell: Cell) -> (Cell?, Int) {
+pub fn Chains.put(edit self, chain: Size, key: Key, cell: Cell) -> (Cell?, Int) {
   edit head = @heads.at(chain)
-  if head.find(point) is some(slot) { return (replace(edit head.cells[slot], cell), 1) }
+  if head.find(key) is some(slot) { return (replace(edit head.cells[slot], cell), 1) }
 
   var next = head.next(), touched = 1
   while next is some(link) {
     edit spill = @overflow.at(link)
     touched += 1
-    if spill.find(point) is some(slot) { return (replace(edit spill.cells[slot], cell), touched) }
+    if spill.find(key) is some(slot) { return (replace(edit spill.cells[slot], cell), touched) }
     next = spill.next()
   }
 
-  took_bucket = @overflow.add(edit head, point, cell)
+  took_bucket = @overflow.add(edit head, key, cell)
   (none, touched + Int(took_bucket))
 }
 
 // Adds a chain at the end, and gives it the entries of an existing one that `moves` picks.
 // Returns the old chain's length. Its buckets and the new head are the only ones touched.
-pub fn Chains.split(edit self, chain: Size, moves: fn(Point) -> Bool) -> Int {
+pub fn Chains.split(edit self, chain: Size, moves: fn(Key) -> Bool) -> Int {
   // Each overflow bucket is released before its entries are dealt out. That way the two halves are
   // built from the old chain's own buckets, and never need another from the pool.
   var halves = [Bucket.empty(); 2], source = @heads.at(chain), length = 1
   loop {
     for slot in 0..source.size() {
-      point = source.points[slot]
-      _ = @overflow.add(edit halves[Int(moves(point))], point, source.cells[slot])
+      key = source.keys[slot]
+      _ = @overflow.add(edit halves[Int(moves(key))], key, source.cells[slot])
     }
 
     link = source.next() else break

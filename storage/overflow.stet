@@ -1,5 +1,5 @@
 // The pool of buckets that chains spill into.
-import ../grid { Cell, Point }
+import ../grid { Cell, Key }
 import ./bucket { Bucket, Link }
 import ./segments { Segments }
 
@@ -14,19 +14,19 @@ pub fn Overflow.at(self, link: Link) -> edit Bucket { @buckets.at(link) }
 
 // Adds an entry to the chain that starts at head, and returns whether that took another bucket.
 // A new bucket goes straight after the head, so only a chain's first two can ever have room.
-pub inline fn Overflow.add(edit self, edit head: Bucket, point: Point, cell: Cell) -> Bool {
+pub inline fn Overflow.add(edit self, edit head: Bucket, key: Key, cell: Cell) -> Bool {
   if head.has_room() {
-    head.push(point, cell)
+    head.push(key, cell)
     return false
   }
 
   if head.next() is some(second) and @at(second).has_room() {
-    @at(second).push(point, cell)
+    @at(second).push(key, cell)
     return false
   }
 
   var spill = Bucket.empty()
-  spill.push(point, cell)
+  spill.push(key, cell)
   spill.set_next(head.next())
   head.set_next(@store(spill))
   true

@@ -2,7 +2,7 @@
 fn Overflow.fill(edit self, edit head: Bucket, count: Int) -> List<Int> {
   var spills = List<Int>()
   for x in 0..count {
-    if @add(edit head, Point { x: i32(x), y: 0 }, Cell {}) { spills.push(x) }
+    if @add(edit head, Key(u64(x)), Cell {}) { spills.push(x) }
   }
 
   spills
