@@ -36,11 +36,17 @@ pub fn GridTable.new(seed: u64 = 0) -> GridTable {
 }
 
 // Returns the last record that was stored at a point.
-pub fn GridTable.get(self, point: Point) -> Cell? { @chains.get(@home(point), key_of(point)) }
+pub fn GridTable.get(self, point: Point) -> Cell? {
+  claim never allocates
+
+  @chains.get(@home(point), key_of(point))
+}
 
 // Stores a record, and returns the one that it replaced.
 pub fn GridTable.put(edit self, point: Point, cell: Cell) -> ignorable Cell? {
+  // At most one bucket is split, which is the next in turn, and exactly when the table is too full.
   claim Chains.split.calls.size <= 1
+  claim before Chains.split(_, chain, _) { chain == old @round.next_to_split }
   claim (old self).bucket_count() <= @bucket_count() <= (old self).bucket_count() + 1
   claim (@bucket_count() > (old self).bucket_count())
     == (@size > max_load * (old self).bucket_count())
