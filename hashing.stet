@@ -89,12 +89,4 @@ proof fn one_more_bit(hashed: Int, width: Int) {
   require hashed >= 0, width > 0
 
   claim hashed % (2 * width) == hashed % width or hashed % (2 * width) == hashed % width + width
-
-  quotient = hashed / (2 * width)
-  remainder = hashed % (2 * width)
-  if remainder < width {
-    division_is_unique(hashed, width, 2 * quotient, remainder)
-  } else {
-    division_is_unique(hashed, width, 2 * quotient + 1, remainder - width)
-  }
 }
