@@ -50,22 +50,24 @@ fn Run.step(edit self, number: Int, straight: Size) {
   @position = moved(@position, dx, dy)
 }
 
-// Looks beside places from all along the path. Three times in ten it looks well off the path, where
-// most cells were never stored.
-fn Run.plan(edit self) {
-  for _ in 0..lookups_per_plan {
-    waypoint = @waypoints[@rng.below(@waypoints.size)]
+// Picks cells beside places from all along the path. Three times in ten it picks one well off the
+// path, where most cells were never stored.
+fn Run.pick_goals(edit self) -> List<Point> {
+  places = List.filled_by(lookups_per_plan, _ => @waypoints[@rng.below(@waypoints.size)])
+  places.map(place => {
     (dx, dy) = if @rng.below(10) < 3 {
       (@rng.below(4096) - 2048, @rng.below(4096) - 2048)
     } else {
       headings[@rng.below(4)]
     }
 
-    if @map.get(moved(waypoint, dx, dy)) is some(cell) {
-      @dirt_seen += cell.dirt
-    } else {
-      @planner_misses += 1
-    }
+    moved(place, dx, dy)
+  })
+}
+
+fn Run.plan(edit self, goals: [Point]) {
+  for goal in goals {
+    if @map.get(goal) is some(cell) { @dirt_seen += cell.dirt } else { @planner_misses += 1 }
   }
 }
 
@@ -77,8 +79,9 @@ fn main() -> u8 {
     run.step(steps, max(options.straight, 1))
     steps += 1
     if steps % steps_per_plan == 0 {
+      goals = run.pick_goals()
       plan_start = Clock.monotonic()
-      run.plan()
+      run.plan(goals)
       planning += Clock.monotonic() - plan_start
     }
   }
@@ -87,7 +90,7 @@ fn main() -> u8 {
   Console.print("{run.map.size} cells in {steps} steps, with {run.dirt_seen} dirt seen")
   lookups = steps / steps_per_plan * lookups_per_plan
   Console.print("{run.planner_misses} of the planner's {lookups} cells were never stored")
-  Log.line("{Clock.monotonic() - start}, with {planning} in the planner")
+  Log.line("{Clock.monotonic() - start}, with {planning} in the planner's lookups")
   Log.line("{run.map.most_touched} buckets in the worst operation")
   0
 }
