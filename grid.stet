@@ -17,3 +17,24 @@ pub fn point_of(key: Key) -> Point { Point { x: i32.wrap(u64(key)), y: i32.wrap(
 
 // So no two points share a key.
 pub proof fn a_key_keeps_its_point(point: Point) { claim point_of(key_of(point)) == point }
+
+// A `Cell?` in four bytes, where the language's own takes six. Memory that's zeroed holds no cells.
+pub type Packed = distinct u32
+
+pub const blank = Packed(0)
+const is_stored_bit: u32 = 4
+
+pub fn pack(cell: Cell) -> Packed {
+  Packed(u32(Int(cell.surface)) | is_stored_bit | (u32(cell.dirt) << 8) | (u32(cell.visits) << 16))
+}
+
+pub fn unpack(packed: Packed) -> Cell? {
+  if packed == blank { return none }
+
+  bits = u32(packed)
+  Cell { surface: Surface.all[bits & 3], dirt: u8.wrap(bits >> 8), visits: u16.wrap(bits >> 16) }
+}
+
+// A tile is a square of 16 by 16 cells. A Place says where a cell is in its tile, row by row.
+pub const cells_per_tile = 256
+pub type Place = u8
