@@ -5,18 +5,8 @@ pub data Point { x: i32, y: i32 }
 
 pub type Surface = floor | carpet | obstacle | drop
 
-// What's known about a cell. It has to stay at four bytes for a bucket to fit in a cache line.
+// What's known about a cell. It has to fit in a Packed.
 pub data Cell { surface: Surface = :floor, dirt: u8 = 0, visits: u16 = 0 }
-
-// A point as the table stores it, with x in the low half, so that one instruction compares two.
-pub type Key = distinct u64
-
-pub fn key_of(point: Point) -> Key { Key(u64(u32.wrap(point.x)) | (u64(u32.wrap(point.y)) << 32)) }
-
-pub fn point_of(key: Key) -> Point { Point { x: i32.wrap(u64(key)), y: i32.wrap(u64(key) >> 32) } }
-
-// So no two points share a key.
-pub proof fn a_key_keeps_its_point(point: Point) { claim point_of(key_of(point)) == point }
 
 // A `Cell?` in four bytes, where the language's own takes six. Memory that's zeroed holds no cells.
 pub type Packed = distinct u32
@@ -35,6 +25,33 @@ pub fn unpack(packed: Packed) -> Cell? {
   Cell { surface: Surface.all[bits & 3], dirt: u8.wrap(bits >> 8), visits: u16.wrap(bits >> 16) }
 }
 
-// A tile is a square of 16 by 16 cells. A Place says where a cell is in its tile, row by row.
-pub const cells_per_tile = 256
+// The table hashes tiles, which are squares of 16 by 16 cells.
+pub const tile_bits = 4
+pub const cells_per_tile = 1 << (2 * tile_bits)
+const tile_mask: u32 = (1 << tile_bits) - 1
+
+// Names a tile by its lowest corner, with x in the low half, so that one instruction compares two.
+pub type Key = distinct u64
+
+// Where a cell is in its tile, counting row by row.
 pub type Place = u8
+
+pub fn key_of(point: Point) -> Key {
+  both = u64(u32.wrap(point.x)) | (u64(u32.wrap(point.y)) << 32)
+  Key(both & ~(u64(tile_mask) | (u64(tile_mask) << 32)))
+}
+
+pub fn place_of(point: Point) -> Place {
+  u8((u32.wrap(point.x) & tile_mask) | ((u32.wrap(point.y) & tile_mask) << tile_bits))
+}
+
+pub fn point_of(key: Key, place: Place) -> Point {
+  x = u32.wrap(u64(key)) | (u32(place) & tile_mask)
+  y = u32.wrap(u64(key) >> 32) | (u32(place) >> tile_bits)
+  Point { x: i32.wrap(x), y: i32.wrap(y) }
+}
+
+// So no two points share a place in a tile.
+pub proof fn a_key_and_a_place_keep_their_point(point: Point) {
+  tested claim point_of(key_of(point), place_of(point)) == point
+}

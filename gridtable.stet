@@ -1,21 +1,23 @@
 // A table from grid coordinates to small cell records, which never pauses to rehash.
 //
 // It grows by linear hashing: when it's too full, an insertion splits just the next bucket in turn.
+// What it hashes are tiles of 16 by 16 cells, so cells that are close together share an entry.
 
 pub module
 
-import ./grid { key_of, point_of }
+import ./grid { Key, blank, key_of, pack, place_of, point_of, unpack }
 import ./hashing { Round, hash }
 import ./storage/bucket { bytes_per_bucket }
 import ./storage/chains { Chains }
+import ./storage/tiles { Tiles }
 
 pub type Point = grid.Point
 pub type Surface = grid.Surface
 pub type Cell = grid.Cell
 
-// The table is too full when it has more cells than this for each bucket, not counting overflow
-// buckets. A bucket holds five, but the last to be split in a round get twice the average.
-const max_load = 3
+// The table is too full when it has more tiles than this for each bucket, not counting overflow
+// buckets. A bucket holds four, but the last to be split in a round get twice the average.
+const max_load = 2
 
 pub type GridTable {
   // The number of cells that have a record.
@@ -26,48 +28,70 @@ pub type GridTable {
   seed: u64,
   round: Round,
   chains: Chains,
+  tiles: Tiles,
+  tile_count: Size,
 }
-  claim @chains.heads.size == @round.bucket_count()
-  claim @size <= max_load * @chains.heads.size
+  tested claim @chains.heads.size == @round.bucket_count()
+  tested claim @tile_count <= max_load * @chains.heads.size
 
 // The seed chooses the hash. It changes which cells share a bucket, and never what a lookup finds.
 pub fn GridTable.new(seed: u64 = 0) -> GridTable {
-  GridTable { size: 0, most_touched: 1, seed, round: Round.first(), chains: Chains.new() }
+  GridTable {
+    size: 0,
+    most_touched: 1,
+    seed,
+    round: Round.first(),
+    chains: Chains.new(),
+    tiles: Tiles.new(),
+    tile_count: 0,
+  }
 }
 
 // Returns the last record that was stored at a point.
-pub fn GridTable.get(self, point: Point) -> Cell? {
+pub inline fn GridTable.get(self, point: Point) -> Cell? {
   claim never allocates
 
-  @chains.get(@home(point), key_of(point))
+  key = key_of(point)
+  tile = try @chains.get(@home(key), key)
+  unpack(@tiles.get(tile, place_of(point)))
 }
 
 // Stores a record, and returns the one that it replaced.
 pub fn GridTable.put(edit self, point: Point, cell: Cell) -> ignorable Cell? {
   // At most one bucket is split, which is the next in turn, and exactly when the table is too full.
-  claim Chains.split.calls.size <= 1
-  claim before Chains.split(_, chain, _) { chain == old @round.next_to_split }
-  claim (old self).bucket_count() <= @bucket_count() <= (old self).bucket_count() + 1
-  claim (@bucket_count() > (old self).bucket_count())
-    == (@size > max_load * (old self).bucket_count())
-  claim @size == old @size + Int(result is none)
-  claim @most_touched >= old @most_touched
+  tested claim Chains.split.calls.size <= 1
+  tested claim before Chains.split(_, chain, _) { chain == old @round.next_to_split }
+  tested claim (old self).bucket_count() <= @bucket_count() <= (old self).bucket_count() + 1
+  tested claim (@bucket_count() > (old self).bucket_count())
+    == (@tile_count > max_load * (old self).bucket_count())
+  tested claim @size == old @size + Int(result is none)
+  tested claim @most_touched >= old @most_touched
 
-  home = @home(point)
-  (replaced, walked) = @chains.put(home, key_of(point), cell)
-  if replaced is none { @size += 1 }
+  key = key_of(point)
+  place = place_of(point)
+  home = @home(key)
+  var replaced = blank, is_new_tile = false
+  walked = @chains.update(home, key, found => {
+    is_new_tile = found is none
+    var tile = found else :lone(place, blank)
+    replaced = @tiles.put(edit tile, place, pack(cell))
+    tile
+  })
+
+  @size += Int(replaced == blank)
+  @tile_count += Int(is_new_tile)
 
   var touched = walked
-  if @size > max_load * @round.bucket_count() {
+  if @tile_count > max_load * @round.bucket_count() {
     length = @chains.split(@round.next_to_split, stored => @round.moves(hash(stored, @seed)))
 
-    // If the cell went into the chain that's split, then only the new head hasn't been counted.
+    // If the tile went into the chain that's split, then only the new head hasn't been counted.
     touched += if home == @round.next_to_split { 1 } else { length + 1 }
     @round = @round.after_split()
   }
 
   @most_touched = max(@most_touched, touched)
-  replaced
+  unpack(replaced)
 }
 
 // Returns the number of buckets, apart from overflow buckets. It starts at 1, and a split adds 1.
@@ -78,7 +102,11 @@ pub fn GridTable.bucket_count(self) -> Size { @chains.heads.size }
 pub fn GridTable.each<E>(self, visit: fn(Point, Cell) fails E) fails E {
   for chain in 0..@bucket_count() {
     @chains.each_bucket(chain, bucket => {
-      for slot in 0..bucket.size() { visit(point_of(bucket.keys[slot]), bucket.cells[slot]) }
+      for slot in 0..bucket.size() {
+        @tiles.each_place(bucket.tile(slot), (place, packed) => {
+          if unpack(packed) is some(cell) { visit(point_of(bucket.keys[slot], place), cell) }
+        })
+      }
     })
   }
 }
@@ -88,7 +116,7 @@ pub data Survey {
   chains_by_length: List<Int>,  // item 0 counts the chains of one bucket, item 1 those of two, ...
   overflow_in_use: Int,
   overflow_spare: Int,  // freed by splits, and waiting to be reused
-  bucket_bytes: Int,
+  bucket_bytes: Int,    // the buckets, and the cells that they lead to
 }
 
 // Measures the chains. Like `each`, this reads the whole table.
@@ -106,8 +134,8 @@ pub fn GridTable.survey(self) -> Survey {
     chains_by_length,
     overflow_in_use: overflow.buckets.size - overflow.spare,
     overflow_spare: overflow.spare,
-    bucket_bytes: bytes_per_bucket * (@bucket_count() + overflow.buckets.size),
+    bucket_bytes: bytes_per_bucket * (@bucket_count() + overflow.buckets.size) + @tiles.bytes(),
   }
 }
 
-fn GridTable.home(self, point: Point) -> Size { @round.home(hash(key_of(point), @seed)) }
+fn GridTable.home(self, key: Key) -> Size { @round.home(hash(key, @seed)) }

@@ -43,7 +43,7 @@ test "the ends of the grid are cells like any other" (seed: u64) {
 }
 
 // The coordinates are few so that steps overlap. A row or a column is enough to cause many splits.
-type Near = Int where -8 <= it <= 8
+type Near = Int where -20 <= it <= 20
 type Step = put(Near, Near, Cell) | get(Near, Near) | row(Near, Cell) | column(Near, Cell)
 
 test "the table agrees with a plain Map" (seed: u64, steps: List<Step>) {
@@ -52,8 +52,10 @@ test "the table agrees with a plain Map" (seed: u64, steps: List<Step>) {
     match step {
       :put(x, y, cell) => put_in_both(edit map, edit plain, at(x, y), cell)
       :get(x, y) => expect map.get(at(x, y)) == plain.get(at(x, y))
-      :row(y, cell) => for x in -20..20 { put_in_both(edit map, edit plain, at(x, y), cell) }
-      :column(x, cell) => for y in -20..20 { put_in_both(edit map, edit plain, at(x, y), cell) }
+      :row(y, cell) => for x in -320..320 by 7 { put_in_both(edit map, edit plain, at(x, y), cell) }
+      :column(x, cell) => for y in -320..320 by 7 {
+        put_in_both(edit map, edit plain, at(x, y), cell)
+      }
     }
   }
 
@@ -84,21 +86,25 @@ test "every cell is there exactly once at each stage of six rounds of splits" (s
     put_in_both(
       edit map,
       edit plain,
-      at(number % 15 * 3 - 20, number / 15 * 3 - 20),
+      at(number % 15 * 17 - 100, number / 15 * 17 - 100),
       numbered(number),
     )
-    expect map.bucket_count() == number / 3 + 1
-    if number % 3 == 0 { expect_same_cells(map, plain) }
+    expect map.bucket_count() == number / 2 + 1
+    if number % 2 == 0 { expect_same_cells(map, plain) }
   }
 }
 
-// Returns points whose hashes agree in their low six bits, so that they share one chain until the
-// table has over 64 buckets.
+// Returns points in tiles whose hashes agree in their low six bits, so that they share one chain
+// until the table has over 64 buckets.
 fn colliding_points(count: Size, seed: u64) -> List<Point> {
-  List.filled_by(count, tile => {
-    place = Int(hash(key_of(at(tile * 8, 0)), seed) % 64)
-    at(tile * 8 + place % 8, place / 8)
-  })
+  var points = List<Point>(), x = 0
+  while points.size < count {
+    point = at(x, x / 16 % 16)
+    if hash(key_of(point), seed) % 64 == 0 { points.push(point) }
+    x += 17
+  }
+
+  points
 }
 
 test "a very long chain survives being split and overwritten" (seed: u64) {
@@ -115,7 +121,7 @@ test "a very long chain survives being split and overwritten" (seed: u64) {
 test "a map of many segments agrees with a plain Map" {
   var map = GridTable.new(), plain = Map<Point, Cell>(), rng = random.new(1)
   for number in 0..200_000 {
-    point = at(rng.between(-300, 300), rng.between(-300, 300))
+    point = at(rng.between(-6000, 6000), rng.between(-6000, 6000))
     put_in_both(edit map, edit plain, point, numbered(number % 60_000))
   }
 
@@ -149,7 +155,7 @@ fn places_written(before: Chains, after: Chains) -> Set<Place> {
 
 // Half of these share one long chain, and the rest are scattered.
 fn mixed_points(seed: u64) -> List<Point> {
-  var points = colliding_points(100, seed) + List.filled_by(100, i => at(-9 * i, -9))
+  var points = colliding_points(100, seed) + List.filled_by(100, i => at(-17 * i, -9))
   var rng = random.new(seed)
   rng.shuffle(edit points)
   points
@@ -162,7 +168,7 @@ test "an insertion touches the buckets that it reports, and no other chain's" (s
     map.most_touched = 0
     map.put(point, Cell {})
 
-    own_chains = [before.home(point), before.round.next_to_split]
+    own_chains = [before.home(key_of(point)), before.round.next_to_split]
     written = places_written(before.chains, map.chains)
     for chain in 0..before.bucket_count() {
       expect own_chains.has(chain) or not written.has_any(before.places_in(chain))
@@ -190,10 +196,10 @@ test "a survey counts the chains by their length" {
   var map = GridTable.new()
   for point in colliding_points(11, 0) { map.put(point, Cell {}) }
   expect map.survey() == Survey {
-    chains_by_length: [3, 0, 1],
+    chains_by_length: [5, 0, 1],
     overflow_in_use: 2,
     overflow_spare: 0,
-    bucket_bytes: 6 * 64,
+    bucket_bytes: 8 * 64,
   }
 }
 
@@ -210,24 +216,25 @@ test "every overflow bucket is either in a chain or spare" (seed: u64) {
 
 type Shape = square | row | column | diagonal | lattice | far_apart
 
+// These are shapes of tiles, with one cell in each.
 fn Shape.point(self, number: Int) -> Point {
   (x, y) = (number % 256 - 128, number / 256 - 128)
   match self {
-    :square => at(x, y)
-    :row => at(number, 0)
-    :column => at(0, -number)
-    :diagonal => at(number, number)
-    :lattice => at(8 * x, 8 * y)
+    :square => at(16 * x, 16 * y)
+    :row => at(16 * number, 0)
+    :column => at(0, -16 * number)
+    :diagonal => at(16 * number, 16 * number)
+    :lattice => at(128 * x, 128 * y)
     :far_apart => at(x * (1 << 23), y * (1 << 23))
   }
 }
 
-// Chains are longest near the end of a round, which is where 48,000 cells leave the table. A random
+// Chains are longest near the end of a round, which is where 64,000 tiles leave the table. A random
 // hash would then give some chain more than five buckets about once in a million tables.
 test "chains stay short for regular shapes" {
   shape = each(Shape.all)
   var map = GridTable.new()
-  for number in 0..48_000 { map.put(shape.point(number), Cell {}) }
-  expect map.size == 48_000
+  for number in 0..64_000 { map.put(shape.point(number), Cell {}) }
+  expect map.size == 64_000
   expect map.survey().chains_by_length.size <= 5 and map.most_touched <= 10
 }

@@ -1,25 +1,13 @@
 // Decides which bucket a key belongs in.
 import ./grid { Key }
 
-// A tile is a square of 8 by 8 cells.
-const tile_bits = 3
-const tile_mask: u64 = (1 << tile_bits) - 1
-
-// Scatters the tiles at random, but sends the cells of one tile to 64 neighboring buckets, one to
-// each. A vacuum's next cell is beside its last, so it's usually in the same 4 KB of memory.
+// Scatters the tiles at random. One fold isn't enough for tiles that are regularly spaced.
 pub fn hash(key: Key, seed: u64) -> u64 {
-  bits = u64(key)
-  tile = bits & ~(tile_mask | (tile_mask << 32))
-  place_in_tile = (bits & tile_mask) | (((bits >> 32) & tile_mask) << tile_bits)
-  mix(tile ^ seed) ^ place_in_tile
+  fold(fold(u64(key) ^ seed, 0xbf58_476d_1ce4_e5b9), 0x94d0_49bb_1331_11eb)
 }
 
-// This is the finalizer of SplitMix64, in which each bit of the input affects all of the result.
-fn mix(bits: u64) -> u64 {
-  first = (bits ^ (bits >> 30)) *% 0xbf58_476d_1ce4_e5b9
-  second = (first ^ (first >> 27)) *% 0x94d0_49bb_1331_11eb
-  second ^ (second >> 31)
-}
+// Mixes the two halves of a product, which take one instruction between them.
+fn fold(bits: u64, factor: u64) -> u64 { bits.mul_high(factor) ^ (bits *% factor) }
 
 // How far the table has come in a round of splits. A round starts with `width` buckets and splits
 // each of them in turn, so that the next round is twice as wide.

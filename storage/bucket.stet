@@ -1,46 +1,58 @@
 // One cache line of the table.
-import ../grid { Cell, Key }
+import ../grid { Key, Packed, Place }
+import ./blocks { Block }
+import ./tiles { Tile }
 
 pub const bytes_per_bucket = 64
-pub const slots_per_bucket = 5
-const size_bits = 3
-const size_mask: u32 = (1 << size_bits) - 1
+pub const slots_per_bucket = 4
 
 pub type Slot = Int where 0 <= it < slots_per_bucket
 
-// The position of an overflow bucket. It has to fit in the bits that a bucket's size leaves over.
-pub type Link = Int where 0 <= it < (1 << (32 - size_bits)) - 1
+// The position of an overflow bucket.
+pub type Link = Int where 0 <= it < (1 << 32) - 1
 
-// Five keys of 8 bytes, five cells of 4 and a last word of 4 make 64 bytes.
+type Form = block | lone
+type SlotCount = u8 where it <= slots_per_bucket
+
+// A Tile takes eight bytes, which would leave no room for a link. So it's kept in parts that take
+// six: a form, a place and a word. With four keys, a size and a link, they round up to 64 bytes.
 pub type Bucket {
   pub readonly keys: [Key; slots_per_bucket],
-  pub cells: [Cell; slots_per_bucket],
-  // The low bits count the slots in use. The rest are the next bucket's Link plus 1, or 0 for none.
-  size_and_link: u32,
+  words: [u32; slots_per_bucket],
+  forms: [Form; slots_per_bucket],
+  places: [Place; slots_per_bucket],
+  link_plus_one: u32,  // 0 at the end of a chain
+  slots_in_use: SlotCount,
 }
 
 pub fn Bucket.empty() -> Bucket {
-  claim result.size() == 0 and result.next() is none
+  tested claim result.size() == 0 and result.next() is none
 
-  Bucket { keys: [Key(0); slots_per_bucket], cells: [Cell {}; slots_per_bucket], size_and_link: 0 }
+  Bucket {
+    keys: [Key(0); slots_per_bucket],
+    words: [0; slots_per_bucket],
+    forms: [Form.block; slots_per_bucket],
+    places: [0; slots_per_bucket],
+    link_plus_one: 0,
+    slots_in_use: 0,
+  }
 }
 
-pub fn Bucket.size(self) -> Int { Int(@size_and_link & size_mask) }
+pub fn Bucket.size(self) -> Int { @slots_in_use }
 
 pub fn Bucket.has_room(self) -> Bool { @size() < slots_per_bucket }
 
-pub fn Bucket.next(self) -> Link? { Link.of(Int(@size_and_link >> size_bits) - 1) }
+pub fn Bucket.next(self) -> Link? { Link.of(Int(@link_plus_one) - 1) }
 
 pub fn Bucket.set_next(edit self, next: Link?) {
-  claim @next() == next and @size() == (old self).size()
-  claim @keys == old @keys and @cells == old @cells
+  tested claim @next() == next and @size() == (old self).size() and @keys == old @keys
+  tested claim every i in 0..slots_per_bucket { @tile(i) == (old self).tile(i) }
 
-  stored = if next is some(link) { u32(link + 1) } else { 0 }
-  @size_and_link = (stored << size_bits) | (@size_and_link & size_mask)
+  @link_plus_one = if next is some(link) { u32(link + 1) } else { 0 }
 }
 
-pub fn Bucket.find(self, key: Key) -> Slot? {
-  claim if result is some(slot) {
+pub inline fn Bucket.find(self, key: Key) -> Slot? {
+  tested claim if result is some(slot) {
     slot < @size() and @keys[slot] == key
   } else {
     every slot in 0..slots_per_bucket { slot >= @size() or @keys[slot] != key }
@@ -48,22 +60,46 @@ pub fn Bucket.find(self, key: Key) -> Slot? {
 
   // Comparing every slot is faster than stopping at a match, which the processor can't predict.
   var matches: u32 = 0
-  for slot in 0..slots_per_bucket { matches |= u32(Int(@keys[slot] == key)) << slot }
+  for slot in 0..slots_per_bucket {
+    matches |= if @keys[slot] == key { u32(1) << slot } else { 0 }
+  }
+
   first = matches.trailing_zeros()
   if first < @size() { first } else { none }
 }
 
-pub fn Bucket.push(edit self, key: Key, cell: Cell) {
+pub inline fn Bucket.tile(self, slot: Slot) -> Tile {
+  match @forms[slot] {
+    :block => :block(Block(@words[slot]))
+    :lone => :lone(@places[slot], Packed(@words[slot]))
+  }
+}
+
+pub fn Bucket.set_tile(edit self, slot: Slot, tile: Tile) {
+  tested claim @size() == (old self).size() and @next() == (old self).next() and @keys == old @keys
+  tested claim every i in 0..slots_per_bucket {
+    @tile(i) == if i == slot { tile } else { (old self).tile(i) }
+  }
+
+  (@forms[slot], @places[slot], @words[slot]) = match tile {
+    :block(block) => (Form.block, u8(0), u32(block))
+    :lone(place, cell) => (Form.lone, place, u32(cell))
+  }
+}
+
+pub fn Bucket.push(edit self, key: Key, tile: Tile) {
   require @has_room()
 
   spec added = (old self).size()
 
-  claim @size() == added + 1 and @next() == (old self).next()
-  claim @keys[added] == key and @cells[added] == cell
-  claim every i in 0..added { @keys[i] == (old @keys)[i] and @cells[i] == (old @cells)[i] }
+  tested claim @size() == added + 1 and @next() == (old self).next()
+  tested claim @keys[added] == key and @tile(added) == tile
+  tested claim every i in 0..added {
+    @keys[i] == (old @keys)[i] and @tile(i) == (old self).tile(i)
+  }
 
   slot = @size()
   @keys[slot] = key
-  @cells[slot] = cell
-  @size_and_link += 1
+  @set_tile(slot, tile)
+  @slots_in_use += 1
 }

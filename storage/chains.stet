@@ -1,8 +1,9 @@
 // Numbered chains of buckets. Which chain a key belongs in is for the caller to say.
-import ../grid { Cell, Key }
+import ../grid { Key }
 import ./bucket { Bucket }
 import ./overflow { Overflow }
 import ./segments { Segments }
+import ./tiles { Tile }
 
 pub type Chains { pub readonly heads: Segments, pub readonly overflow: Overflow }
 
@@ -13,35 +14,43 @@ pub fn Chains.new() -> Chains {
   Chains { heads, overflow: Overflow.new() }
 }
 
-pub fn Chains.get(self, chain: Size, key: Key) -> Cell? {
+pub inline fn Chains.get(self, chain: Size, key: Key) -> Tile? {
   head = @heads.at(chain)
-  if head.find(key) is some(slot) { return head.cells[slot] }
+  if head.find(key) is some(slot) { return head.tile(slot) }
 
   var next = head.next()
   while next is some(link) {
     spill = @overflow.at(link)
-    if spill.find(key) is some(slot) { return spill.cells[slot] }
+    if spill.find(key) is some(slot) { return spill.tile(slot) }
     next = spill.next()
   }
 
   none
 }
 
-// Stores a cell, and returns the one that it replaced and the number of buckets that it touched.
-pub fn Chains.put(edit self, chain: Size, key: Key, cell: Cell) -> (Cell?, Int) {
+// Gives a key the tile that `change` makes from the one that it has, if any. Returns the number of
+// buckets that it touched.
+pub fn Chains.update(edit self, chain: Size, key: Key, change: fn(Tile?) -> Tile) -> Int {
   edit head = @heads.at(chain)
-  if head.find(key) is some(slot) { return (replace(edit head.cells[slot], cell), 1) }
+  if head.find(key) is some(slot) {
+    head.set_tile(slot, change(head.tile(slot)))
+    return 1
+  }
 
   var next = head.next(), touched = 1
   while next is some(link) {
     edit spill = @overflow.at(link)
     touched += 1
-    if spill.find(key) is some(slot) { return (replace(edit spill.cells[slot], cell), touched) }
+    if spill.find(key) is some(slot) {
+      spill.set_tile(slot, change(spill.tile(slot)))
+      return touched
+    }
+
     next = spill.next()
   }
 
-  took_bucket = @overflow.add(edit head, key, cell)
-  (none, touched + Int(took_bucket))
+  took_bucket = @overflow.add(edit head, key, change(none))
+  touched + Int(took_bucket)
 }
 
 // Adds a chain at the end, and gives it the entries of an existing one that `moves` picks.
@@ -53,7 +62,7 @@ pub fn Chains.split(edit self, chain: Size, moves: fn(Key) -> Bool) -> Int {
   loop {
     for slot in 0..source.size() {
       key = source.keys[slot]
-      _ = @overflow.add(edit halves[Int(moves(key))], key, source.cells[slot])
+      _ = @overflow.add(edit halves[Int(moves(key))], key, source.tile(slot))
     }
 
     link = source.next() else break

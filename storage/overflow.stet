@@ -1,7 +1,8 @@
 // The pool of buckets that chains spill into.
-import ../grid { Cell, Key }
+import ../grid { Key }
 import ./bucket { Bucket, Link }
 import ./segments { Segments }
+import ./tiles { Tile }
 
 // A bucket that no chain is using is spare, and links to the next spare one.
 pub type Overflow { pub readonly buckets: Segments, first_spare: Link?, pub readonly spare: Size }
@@ -14,19 +15,19 @@ pub fn Overflow.at(self, link: Link) -> edit Bucket { @buckets.at(link) }
 
 // Adds an entry to the chain that starts at head, and returns whether that took another bucket.
 // A new bucket goes straight after the head, so only a chain's first two can ever have room.
-pub inline fn Overflow.add(edit self, edit head: Bucket, key: Key, cell: Cell) -> Bool {
+pub inline fn Overflow.add(edit self, edit head: Bucket, key: Key, tile: Tile) -> Bool {
   if head.has_room() {
-    head.push(key, cell)
+    head.push(key, tile)
     return false
   }
 
   if head.next() is some(second) and @at(second).has_room() {
-    @at(second).push(key, cell)
+    @at(second).push(key, tile)
     return false
   }
 
   var spill = Bucket.empty()
-  spill.push(key, cell)
+  spill.push(key, tile)
   spill.set_next(head.next())
   head.set_next(@store(spill))
   true
@@ -49,7 +50,7 @@ fn Overflow.store(edit self, bucket: Bucket) -> Link {
     return reused
   }
 
-  link = Link.of(@buckets.size) else panic("a grid table can't link over 32 GB of overflow buckets")
+  link = Link.of(@buckets.size) else panic("a grid table can't link over 256 GB of buckets")
   @buckets.push(bucket)
   link
 }

@@ -1,8 +1,10 @@
+import ./blocks { Block }
+
 // Adds entries to a chain, and returns the positions of those that took another bucket.
 fn Overflow.fill(edit self, edit head: Bucket, count: Int) -> List<Int> {
   var spills = List<Int>()
   for x in 0..count {
-    if @add(edit head, Key(u64(x)), Cell {}) { spills.push(x) }
+    if @add(edit head, Key(u64(x)), :block(Block(0))) { spills.push(x) }
   }
 
   spills
@@ -10,14 +12,14 @@ fn Overflow.fill(edit self, edit head: Bucket, count: Int) -> List<Int> {
 
 test "a chain only takes a bucket when the ones that it has are full" {
   var overflow = Overflow.new(), head = Bucket.empty()
-  expect overflow.fill(edit head, 17) == [5, 10, 15]
+  expect overflow.fill(edit head, 14) == [4, 8, 12]
   expect head.next() == 2 and overflow.at(2).size() == 2
   expect overflow.at(2).next() == 1 and overflow.at(1).next() == 0 and overflow.at(0).next() is none
 }
 
 test "spare buckets are reused, the latest first, before the pool grows" {
   var overflow = Overflow.new(), head = Bucket.empty()
-  _ = overflow.fill(edit head, 12)
+  _ = overflow.fill(edit head, 10)
   expect overflow.release(1).next() == 0
   expect overflow.release(0).next() is none
   expect overflow.spare == 2
