@@ -1,4 +1,5 @@
 import random
+import ./storage/bucket { Bucket }
 import ./storage/segments { Segments }
 
 fn at(x: Int, y: Int) -> Point { Point { x: i32(x), y: i32(y) } }
@@ -42,9 +43,16 @@ test "the ends of the grid are cells like any other" (seed: u64) {
   expect_same_cells(map, plain)
 }
 
-// The coordinates are few so that steps overlap. A row or a column is enough to cause many splits.
+// The coordinates are few so that steps overlap. A row or a column is enough to cause many splits,
+// and a patch fills tiles past what a line holds.
 type Near = Int where -20 <= it <= 20
-type Step = put(Near, Near, Cell) | get(Near, Near) | row(Near, Cell) | column(Near, Cell)
+
+type Step =
+  | put(Near, Near, Cell)
+  | get(Near, Near)
+  | row(Near, Cell)
+  | column(Near, Cell)
+  | patch(Near, Near, Cell)
 
 test "the table agrees with a plain Map" (seed: u64, steps: List<Step>) {
   var map = GridTable.new(seed), plain = Map<Point, Cell>()
@@ -52,6 +60,9 @@ test "the table agrees with a plain Map" (seed: u64, steps: List<Step>) {
     match step {
       :put(x, y, cell) => put_in_both(edit map, edit plain, at(x, y), cell)
       :get(x, y) => expect map.get(at(x, y)) == plain.get(at(x, y))
+      :patch(x, y, cell) => for i in 0..36 {
+        put_in_both(edit map, edit plain, at(x + i % 6, y + i / 6), cell)
+      }
       :row(y, cell) => for x in -320..320 by 7 { put_in_both(edit map, edit plain, at(x, y), cell) }
       :column(x, cell) => for y in -320..320 by 7 {
         put_in_both(edit map, edit plain, at(x, y), cell)
@@ -129,6 +140,17 @@ test "a map of many segments agrees with a plain Map" {
   expect_same_cells(map, plain)
 }
 
+test "tiles of every form agree with a plain Map, as they fill in no order" {
+  var map = GridTable.new(), plain = Map<Point, Cell>(), rng = random.new(1)
+  for number in 0..200_000 {
+    point = at(rng.between(-900, 900), rng.between(-900, 900))
+    expect map.get(point) == plain.get(point)
+    put_in_both(edit map, edit plain, point, numbered(number % 60_000))
+  }
+
+  expect_same_cells(map, plain)
+}
+
 type Place = head(Int) | spill(Int)
 
 fn GridTable.places_in(self, chain: Size) -> Set<Place> {
@@ -142,7 +164,7 @@ fn GridTable.places_in(self, chain: Size) -> Set<Place> {
   places
 }
 
-fn changed_or_new(before: Segments, after: Segments) -> List<Int> {
+fn changed_or_new(before: Segments<Bucket>, after: Segments<Bucket>) -> List<Int> {
   List.filled_by(after.size, i => i).filter(i => i >= before.size or before.at(i) != after.at(i))
 }
 

@@ -1,6 +1,7 @@
 // One cache line of the table.
 import ../grid { Key, Packed, Place }
 import ./blocks { Block }
+import ./lines { Line }
 import ./tiles { Tile }
 
 pub const bytes_per_bucket = 64
@@ -11,7 +12,7 @@ pub type Slot = Int where 0 <= it < slots_per_bucket
 // The position of an overflow bucket.
 pub type Link = Int where 0 <= it < (1 << 32) - 1
 
-type Form = block | lone
+type Form = block | line | lone
 type SlotCount = u8 where it <= slots_per_bucket
 
 // A Tile takes eight bytes, which would leave no room for a link. So it's kept in parts that take
@@ -71,6 +72,7 @@ pub inline fn Bucket.find(self, key: Key) -> Slot? {
 pub inline fn Bucket.tile(self, slot: Slot) -> Tile {
   match @forms[slot] {
     :block => :block(Block(@words[slot]))
+    :line => :line(Line(@words[slot]))
     :lone => :lone(@places[slot], Packed(@words[slot]))
   }
 }
@@ -83,6 +85,7 @@ pub fn Bucket.set_tile(edit self, slot: Slot, tile: Tile) {
 
   (@forms[slot], @places[slot], @words[slot]) = match tile {
     :block(block) => (Form.block, u8(0), u32(block))
+    :line(line) => (Form.line, u8(0), u32(line))
     :lone(place, cell) => (Form.lone, place, u32(cell))
   }
 }

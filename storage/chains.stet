@@ -5,11 +5,11 @@ import ./overflow { Overflow }
 import ./segments { Segments }
 import ./tiles { Tile }
 
-pub type Chains { pub readonly heads: Segments, pub readonly overflow: Overflow }
+pub type Chains { pub readonly heads: Segments<Bucket>, pub readonly overflow: Overflow }
 
 // Starts with one empty chain.
 pub fn Chains.new() -> Chains {
-  var heads = Segments.new()
+  var heads = Segments<Bucket>.new()
   heads.push(Bucket.empty())
   Chains { heads, overflow: Overflow.new() }
 }

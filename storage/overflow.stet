@@ -5,7 +5,11 @@ import ./segments { Segments }
 import ./tiles { Tile }
 
 // A bucket that no chain is using is spare, and links to the next spare one.
-pub type Overflow { pub readonly buckets: Segments, first_spare: Link?, pub readonly spare: Size }
+pub type Overflow {
+  pub readonly buckets: Segments<Bucket>,
+  first_spare: Link?,
+  pub readonly spare: Size,
+}
 
 pub fn Overflow.new() -> Overflow {
   Overflow { buckets: Segments.new(), first_spare: none, spare: 0 }

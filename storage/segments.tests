@@ -1,6 +1,8 @@
+import ./bucket { Bucket }
+
 test "buckets keep their positions across the ends of segments" {
-  count = 2 * buckets_per_segment + 1
-  var segments = Segments.new()
+  count = 2 * items_per_segment + 1
+  var segments = Segments<Bucket>.new()
   for index in 0..count {
     var bucket = Bucket.empty()
     bucket.set_next(index)
