@@ -1,7 +1,7 @@
 import server/scenarios { run_command }
 
 test "the demo compares the worst operation with the budget" with scenarios {
-  scenarios.run(main, () => {
+  scenarios.run(main, autostart: false, () => {
     roomy = run_command("--cells 2000")
     expect roomy.exit_code == 0 and roomy.stdout.contains("within the budget of 12")
 
