@@ -5,8 +5,10 @@
 
 pub module
 
-import ./grid { Key, blank, key_of, pack, place_of, point_of, unpack }
+import hint
+import ./grid { Key, Packed, Place, blank, key_of, pack, place_of, point_of, unpack }
 import ./hashing { Round, hash }
+import ./recent { Recent }
 import ./storage/bucket { bytes_per_bucket }
 import ./storage/chains { Chains }
 import ./storage/tiles { Tiles }
@@ -30,6 +32,7 @@ pub type GridTable {
   chains: Chains,
   tiles: Tiles,
   tile_count: Size,
+  recent: Recent,
 }
   tested claim @chains.heads.size == @round.bucket_count()
   tested claim @tile_count <= max_load * @chains.heads.size
@@ -44,6 +47,7 @@ pub fn GridTable.new(seed: u64 = 0) -> GridTable {
     chains: Chains.new(),
     tiles: Tiles.new(),
     tile_count: 0,
+    recent: Recent.new(),
   }
 }
 
@@ -52,12 +56,15 @@ pub inline fn GridTable.get(self, point: Point) -> Cell? {
   claim never allocates
 
   key = key_of(point)
+  place = place_of(point)
+  if @recent.block_of(key) is some(block) { return unpack(@tiles.blocks.at(block, place)) }
+
   tile = try @chains.get(@home(key), key)
-  unpack(@tiles.get(tile, place_of(point)))
+  unpack(@tiles.get(tile, place))
 }
 
 // Stores a record, and returns the one that it replaced.
-pub fn GridTable.put(edit self, point: Point, cell: Cell) -> ignorable Cell? {
+pub inline fn GridTable.put(edit self, point: Point, cell: Cell) -> ignorable Cell? {
   // At most one bucket is split, which is the next in turn, and exactly when the table is too full.
   tested claim Chains.split.calls.size <= 1
   tested claim before Chains.split(_, chain, _) { chain == old @round.next_to_split }
@@ -69,16 +76,29 @@ pub fn GridTable.put(edit self, point: Point, cell: Cell) -> ignorable Cell? {
 
   key = key_of(point)
   place = place_of(point)
+  replaced = if @recent.block_of(key) is some(block) {
+    replace(edit @tiles.blocks.at(block, place), pack(cell))
+  } else {
+    @put_by_hash(key, place, pack(cell))
+  }
+
+  @size += Int(replaced == blank)
+  unpack(replaced)
+}
+
+fn GridTable.put_by_hash(edit self, key: Key, place: Place, cell: Packed) -> Packed {
+  hint.no_inline()
+
   home = @home(key)
   var replaced = blank, is_new_tile = false
   walked = @chains.update(home, key, found => {
     is_new_tile = found is none
     var tile = found else :lone(place, blank)
-    replaced = @tiles.put(edit tile, place, pack(cell))
+    replaced = @tiles.put(edit tile, place, cell)
+    if tile is :block(block) { @recent.remember(key, block) }
     tile
   })
 
-  @size += Int(replaced == blank)
   @tile_count += Int(is_new_tile)
 
   var touched = walked
@@ -91,7 +111,7 @@ pub fn GridTable.put(edit self, point: Point, cell: Cell) -> ignorable Cell? {
   }
 
   @most_touched = max(@most_touched, touched)
-  unpack(replaced)
+  replaced
 }
 
 // Returns the number of buckets, apart from overflow buckets. It starts at 1, and a split adds 1.

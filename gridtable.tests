@@ -151,17 +151,46 @@ test "tiles of every form agree with a plain Map, as they fill in no order" {
   expect_same_cells(map, plain)
 }
 
-type Place = head(Int) | spill(Int)
+// The robot crosses zero and its own path, and goes far enough to be forgotten by `Recent`.
+test "a wandering robot's map agrees with a plain Map" (seed: u64) {
+  var map = GridTable.new(seed), plain = Map<Point, Cell>(), rng = random.new(seed)
+  headings = [(1, 0), (0, 1), (-1, 0), (0, -1)]
+  var x = 0, y = 0, heading = 0
+  for step in 0..2000 {
+    for (dx, dy) in headings {
+      neighbor = at(x + dx, y + dy)
+      expect map.get(neighbor) == plain.get(neighbor)
+      if not plain.has(neighbor) { put_in_both(edit map, edit plain, neighbor, Cell {}) }
+    }
 
-fn GridTable.places_in(self, chain: Size) -> Set<Place> {
-  var places = Set<Place>(), next = @chains.heads.at(chain).next()
-  places.add(:head(chain))
+    put_in_both(edit map, edit plain, at(x, y), numbered(step))
+    if rng.below(30) == 0 { heading = rng.below(4) }
+    x += headings[heading].0
+    y += headings[heading].1
+  }
+
+  expect_same_cells(map, plain)
+}
+
+test "a copy of a table shares no cells with it" {
+  var map = GridTable.new()
+  for x in 0..16 { map.put(at(x, 0), numbered(1)) }
+  before = map
+  map.put(at(0, 0), numbered(2))
+  expect before.get(at(0, 0)) == numbered(1) and map.get(at(0, 0)) == numbered(2)
+}
+
+type Position = head(Int) | spill(Int)
+
+fn GridTable.positions_in(self, chain: Size) -> Set<Position> {
+  var positions = Set<Position>(), next = @chains.heads.at(chain).next()
+  positions.add(:head(chain))
   while next is some(link) {
-    places.add(:spill(link))
+    positions.add(:spill(link))
     next = @chains.overflow.at(link).next()
   }
 
-  places
+  positions
 }
 
 fn changed_or_new(before: Segments<Bucket>, after: Segments<Bucket>) -> List<Int> {
@@ -169,10 +198,10 @@ fn changed_or_new(before: Segments<Bucket>, after: Segments<Bucket>) -> List<Int
 }
 
 // Finds what a change wrote by comparing all of the buckets, and not by asking the table.
-fn places_written(before: Chains, after: Chains) -> Set<Place> {
+fn positions_written(before: Chains, after: Chains) -> Set<Position> {
   heads = changed_or_new(before.heads, after.heads)
   spills = changed_or_new(before.overflow.buckets, after.overflow.buckets)
-  Set.of(heads.map(i => Place.head(i)) + spills.map(i => Place.spill(i)))
+  Set.of(heads.map(i => Position.head(i)) + spills.map(i => Position.spill(i)))
 }
 
 // Half of these share one long chain, and the rest are scattered.
@@ -191,14 +220,14 @@ test "an insertion touches the buckets that it reports, and no other chain's" (s
     map.put(point, Cell {})
 
     own_chains = [before.home(key_of(point)), before.round.next_to_split]
-    written = places_written(before.chains, map.chains)
+    written = positions_written(before.chains, map.chains)
     for chain in 0..before.bucket_count() {
-      expect own_chains.has(chain) or not written.has_any(before.places_in(chain))
+      expect own_chains.has(chain) or not written.has_any(before.positions_in(chain))
     }
 
-    var touched = written.union(before.places_in(own_chains[0]))
+    var touched = written.union(before.positions_in(own_chains[0]))
     if map.bucket_count() > before.bucket_count() {
-      touched.add_all(before.places_in(own_chains[1]))
+      touched.add_all(before.positions_in(own_chains[1]))
     }
 
     expect map.most_touched == touched.size
@@ -210,7 +239,7 @@ test "no lookup can touch more buckets than the table reports" (seed: u64) {
   expect map.most_touched == 1
   for point in mixed_points(seed) {
     map.put(point, Cell {})
-    for chain in 0..map.bucket_count() { expect map.places_in(chain).size <= map.most_touched }
+    for chain in 0..map.bucket_count() { expect map.positions_in(chain).size <= map.most_touched }
   }
 }
 
