@@ -21,6 +21,10 @@ pub type Cell = grid.Cell
 // buckets. A bucket holds four, but the last to be split in a round get twice the average.
 const max_load = 2
 
+// While the average tile has more cells than this, a new one is given a block straight away, which
+// is faster than growing into one. A higher number wastes less if the map then turns sparse.
+const dense_average = 24
+
 pub type GridTable {
   // The number of cells that have a record.
   pub readonly size: Size,
@@ -90,10 +94,11 @@ fn GridTable.put_by_hash(edit self, key: Key, place: Place, cell: Packed) -> Pac
   hint.no_inline()
 
   home = @home(key)
+  is_dense = @size > dense_average * @tile_count
   var replaced = blank, is_new_tile = false
   walked = @chains.update(home, key, found => {
     is_new_tile = found is none
-    var tile = found else :lone(place, blank)
+    var tile = found else @tiles.add(place, is_dense)
     replaced = @tiles.put(edit tile, place, cell)
     if tile is :block(block) { @recent.remember(key, block) }
     tile

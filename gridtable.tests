@@ -265,6 +265,31 @@ test "every overflow bucket is either in a chain or spare" (seed: u64) {
   }
 }
 
+test "a map that turns sparse soon stops giving each new tile a block" {
+  var map = GridTable.new(), plain = Map<Point, Cell>()
+  for i in 0..256 {
+    put_in_both(edit map, edit plain, at(i % 16, i / 16), numbered(i))
+  }
+
+  for i in 1..=1000 {
+    put_in_both(edit map, edit plain, at(100 * i, 7), numbered(i))
+  }
+
+  expect map.tiles.blocks.size == 12
+  expect_same_cells(map, plain)
+}
+
+// Thirteen cells are the fewest that need a block.
+test "no density of map takes much memory" {
+  cells_in_tile = each(1, 2, 12, 13, 24, 25, 256)
+  var map = GridTable.new()
+  for tile in 0..200 {
+    for i in 0..cells_in_tile { map.put(at(16 * tile + i % 16, i / 16), Cell {}) }
+  }
+
+  expect map.survey().bucket_bytes <= 82 * map.size
+}
+
 type Shape = square | row | column | diagonal | lattice | far_apart
 
 // These are shapes of tiles, with one cell in each.

@@ -10,6 +10,11 @@ pub type Tiles { pub blocks: Blocks, lines: Lines }
 
 pub fn Tiles.new() -> Tiles { Tiles { blocks: Blocks.new(), lines: Lines.new() } }
 
+// Returns a tile with no cells, which has room for one at a place, or for all of them.
+pub fn Tiles.add(edit self, place: Place, is_dense: Bool) -> Tile {
+  if is_dense { :block(@blocks.add()) } else { :lone(place, blank) }
+}
+
 pub inline fn Tiles.get(self, tile: Tile, place: Place) -> Packed {
   match tile {
     :block(block) => @blocks.at(block, place)

@@ -1,5 +1,6 @@
 test "a tile keeps its cells as it grows from a lone cell to a line and a block" (first: u8) {
-  var tiles = Tiles.new(), tile = Tile.lone(first, blank), plain = [blank; cells_per_tile]
+  var tiles = Tiles.new()
+  var tile = tiles.add(first, false), plain = [blank; cells_per_tile]
   for count in 1..=20 {
     place = first +% u8(count - 1) *% 37
     for cell in [Packed(u32(count)), Packed(u32(100 + count))] {
@@ -14,7 +15,7 @@ test "a tile keeps its cells as it grows from a lone cell to a line and a block"
 test "a tile that outgrows its line leaves it to the next tile" {
   var tiles = Tiles.new()
   for _ in 0..3 {
-    var tile = Tile.lone(0, blank)
+    var tile = tiles.add(0, false)
     for place in 0..13 { _ = tiles.put(edit tile, u8(place), Packed(1)) }
   }
 
