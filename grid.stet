@@ -42,7 +42,7 @@ pub fn key_of(point: Point) -> Key {
 }
 
 pub fn place_of(point: Point) -> Place {
-  u8((u32.wrap(point.x) & tile_mask) | ((u32.wrap(point.y) & tile_mask) << tile_bits))
+  u8.wrap((u32.wrap(point.x) & tile_mask) | (u32.wrap(point.y) <<% tile_bits))
 }
 
 pub fn point_of(key: Key, place: Place) -> Point {

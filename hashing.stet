@@ -1,17 +1,23 @@
 // Decides which bucket a key belongs in.
 import ./grid { Key }
 
-// Scatters the tiles at random. One fold isn't enough for tiles that are regularly spaced.
+// Scatters the tiles at random. The second multiplication is needed: without it, about one regular
+// spacing of tiles in twenty makes long chains. The rotation brings its best bits to the bottom.
 pub fn hash(key: Key, seed: u64) -> u64 {
-  fold(fold(u64(key) ^ seed, 0xbf58_476d_1ce4_e5b9), 0x94d0_49bb_1331_11eb)
+  (fold(u64(key) ^ seed, 0xbf58_476d_1ce4_e5b9) *% 0x94d0_49bb_1331_11eb).rotate_left(32)
 }
 
 // Mixes the two halves of a product, which take one instruction between them.
 fn fold(bits: u64, factor: u64) -> u64 { bits.mul_high(factor) ^ (bits *% factor) }
 
+// A round ends with twice its width in buckets, which has to be a Size. Saying so here spares each
+// lookup two guards.
+const max_width = 1 << 55
+type Width = Int where 1 <= it <= max_width
+
 // How far the table has come in a round of splits. A round starts with `width` buckets and splits
 // each of them in turn, so that the next round is twice as wide.
-pub type Round { pub readonly width: Size, pub readonly next_to_split: Size }
+pub type Round { pub readonly width: Width, pub readonly next_to_split: Size }
   claim @width.is_power_of_two() and @next_to_split < @width
 
 pub fn Round.first() -> Round {
@@ -23,21 +29,21 @@ pub fn Round.first() -> Round {
 pub fn Round.bucket_count(self) -> Int { @width + @next_to_split }
 
 // Returns the bucket at the head of the chain that a hash belongs in.
-pub fn Round.home(self, hashed: u64) -> Int {
-  claim 0 <= result < @bucket_count()
+pub fn Round.home(self, hashed: u64) -> Size {
+  claim result < @bucket_count()
   claim result == textbook_home(hashed, @width, @next_to_split)
 
   proof one_more_bit(hashed, @width)
 
-  // Whether the bucket has been split can't be predicted, so this avoids a branch on it.
+  // Whether the bucket has been split can't be predicted, so this mustn't compile to a branch.
   after_round = @home_after_round(hashed)
-  after_round - @width * Int(after_round >= @bucket_count())
+  if after_round >= @bucket_count() { after_round - @width } else { after_round }
 }
 
 // Whether a hash leaves for the new bucket when this round splits the one that it's in.
 pub fn Round.moves(self, hashed: u64) -> Bool { @home_after_round(hashed) >= @width }
 
-fn Round.home_after_round(self, hashed: u64) -> Int {
+fn Round.home_after_round(self, hashed: u64) -> Size {
   claim result == hashed % (2 * u64(@width))
 
   Int(hashed & (2 * u64(@width) - 1))
@@ -57,7 +63,7 @@ pub fn Round.after_split(self) -> Round {
 // A split strands no entry: the only hashes whose home changes are those that `moves` picks from
 // the bucket being split, and their home is then the new bucket.
 pub proof fn only_the_split_bucket_moves(round: Round, hashed: u64) {
-  require round.width < 1 << 56  // No Size is larger, so a round that wide has none after it.
+  require round.width < max_width  // A round that wide has none after it.
 
   claim if round.home(hashed) == round.next_to_split and round.moves(hashed) {
     round.after_split().home(hashed) == round.bucket_count()
