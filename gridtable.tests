@@ -234,6 +234,23 @@ test "an insertion touches the buckets that it reports, and no other chain's" (s
   }
 }
 
+test "adding to a tile splits nothing, and leaves other chains alone" (seed: u64) {
+  var map = GridTable.new(seed)
+  points = mixed_points(seed)
+  for point in points { map.put(point, Cell {}) }
+  for point in points.first_items(5) {
+    for place in 0..14 {
+      before = map
+      map.most_touched = 0
+      map.put(point_of(key_of(point), u8(place)), numbered(place))
+
+      own_chain = before.positions_in(before.home(key_of(point)))
+      written = positions_written(before.chains, map.chains)
+      expect own_chain.has_all(written) and written.size <= map.most_touched <= own_chain.size
+    }
+  }
+}
+
 test "no lookup can touch more buckets than the table reports" (seed: u64) {
   var map = GridTable.new(seed)
   expect map.most_touched == 1

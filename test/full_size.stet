@@ -10,11 +10,16 @@ fn check(holds: Bool, what: Str) {
   if not holds { fail Wrong { what } }
 }
 
-fn point_for(number: Int) -> Point {
-  Point { x: i32(number % width - 1000), y: i32(number / width - 1000) }
+// The cells are `gap` apart, in rows and columns.
+data Layout { gap: Int }
+
+fn Layout.point_for(self, number: Int) -> Point {
+  Point { x: i32((number % width - 1000) * @gap), y: i32((number / width - 1000) * @gap) }
 }
 
-fn number_at(point: Point) -> Int { (Int(point.y) + 1000) * width + point.x + 1000 }
+fn Layout.number_at(self, point: Point) -> Int {
+  (Int(point.y) / @gap + 1000) * width + Int(point.x) / @gap + 1000
+}
 
 // No two writes store the same record.
 fn numbered(number: Int) -> Cell {
@@ -25,30 +30,37 @@ fn last_stored(number: Int) -> Cell {
   numbered(if number % 3 == 0 { count + number } else { number })
 }
 
-fn main() {
+fn Layout.fill_and_read(self, max_bytes_per_cell: Int) {
   var map = GridTable.new()
   for number in 0..count {
-    check(map.put(point_for(number), numbered(number)) is none, "a new cell")
-    check(map.get(point_for(number / 2)) == numbered(number / 2), "a lookup during growth")
+    check(map.put(@point_for(number), numbered(number)) is none, "a new cell")
+    check(map.get(@point_for(number / 2)) == numbered(number / 2), "a lookup during growth")
   }
 
   for number in 0..count by 3 {
-    check(map.put(point_for(number), last_stored(number)) == numbered(number), "an overwrite")
+    check(map.put(@point_for(number), last_stored(number)) == numbered(number), "an overwrite")
   }
 
   for number in 0..count {
-    check(map.get(point_for(number)) == last_stored(number), "a lookup")
-    check(map.get(point_for(count + number)) is none, "a lookup outside the map")
+    check(map.get(@point_for(number)) == last_stored(number), "a lookup")
+    check(map.get(@point_for(count + number)) is none, "a lookup outside the map")
   }
 
   var is_listed = List.filled(count, false)
   map.each((point, cell) => {
-    number = number_at(point)
+    number = @number_at(point)
     check(not is_listed[number] and cell == last_stored(number), "a listed cell")
     is_listed[number] = true
   })
 
   check(map.size == count and not is_listed.has(false), "the number of cells")
   check(map.most_touched <= 12, "the worst operation")
-  check(map.survey().bucket_bytes <= 26 * count, "the memory in use")
+  check(map.survey().bucket_bytes <= max_bytes_per_cell * count, "the memory in use")
+}
+
+// These put the cells in blocks, in lines, and each in a bucket's entry of its own.
+fn main() {
+  Layout { gap: 1 }.fill_and_read(5)
+  Layout { gap: 7 }.fill_and_read(26)
+  Layout { gap: 17 }.fill_and_read(37)
 }
