@@ -25,6 +25,9 @@ pub fn unpack(packed: Packed) -> Cell? {
   Cell { surface: Surface.all[bits & 3], dirt: u8.wrap(bits >> 8), visits: u16.wrap(bits >> 16) }
 }
 
+// So a stored record is never changed, or taken for a blank.
+pub proof fn packing_keeps_a_cell(cell: Cell) { claim unpack(pack(cell)) == cell }
+
 // The table hashes tiles, which are squares of 16 by 16 cells.
 pub const tile_bits = 4
 pub const cells_per_tile = 1 << (2 * tile_bits)
@@ -53,5 +56,5 @@ pub fn point_of(key: Key, place: Place) -> Point {
 
 // So no two points share a place in a tile.
 pub proof fn a_key_and_a_place_keep_their_point(point: Point) {
-  tested claim point_of(key_of(point), place_of(point)) == point
+  claim point_of(key_of(point), place_of(point)) == point
 }

@@ -38,8 +38,8 @@ pub type GridTable {
   tile_count: Size,
   recent: Recent,
 }
-  tested claim @chains.heads.size == @round.bucket_count()
-  tested claim @tile_count <= max_load * @chains.heads.size
+  claim @chains.heads.size == @round.bucket_count()
+  claim @tile_count <= max_load * @chains.heads.size
 
 // The seed chooses the hash. It changes which cells share a bucket, and never what a lookup finds.
 pub fn GridTable.new(seed: u64 = 0) -> GridTable {
@@ -70,13 +70,13 @@ pub inline fn GridTable.get(self, point: Point) -> Cell? {
 // Stores a record, and returns the one that it replaced.
 pub inline fn GridTable.put(edit self, point: Point, cell: Cell) -> ignorable Cell? {
   // At most one bucket is split, which is the next in turn, and exactly when the table is too full.
-  tested claim Chains.split.calls.size <= 1
-  tested claim before Chains.split(_, chain, _) { chain == old @round.next_to_split }
-  tested claim (old self).bucket_count() <= @bucket_count() <= (old self).bucket_count() + 1
-  tested claim (@bucket_count() > (old self).bucket_count())
+  claim Chains.split.calls.size <= 1
+  claim before Chains.split(_, chain, _) { chain == old @round.next_to_split }
+  claim (old self).bucket_count() <= @bucket_count() <= (old self).bucket_count() + 1
+  claim (@bucket_count() > (old self).bucket_count())
     == (@tile_count > max_load * (old self).bucket_count())
-  tested claim @size == old @size + Int(result is none)
-  tested claim @most_touched >= old @most_touched
+  claim @size == old @size + Int(result is none)
+  claim @most_touched >= old @most_touched
 
   key = key_of(point)
   place = place_of(point)

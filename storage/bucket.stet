@@ -27,7 +27,7 @@ pub type Bucket {
 }
 
 pub fn Bucket.empty() -> Bucket {
-  tested claim result.size() == 0 and result.next() is none
+  claim result.size() == 0 and result.next() is none
 
   Bucket {
     keys: [Key(0); slots_per_bucket],
@@ -46,14 +46,14 @@ pub fn Bucket.has_room(self) -> Bool { @size() < slots_per_bucket }
 pub fn Bucket.next(self) -> Link? { Link.of(Int(@link_plus_one) - 1) }
 
 pub fn Bucket.set_next(edit self, next: Link?) {
-  tested claim @next() == next and @size() == (old self).size() and @keys == old @keys
-  tested claim every i in 0..slots_per_bucket { @tile(i) == (old self).tile(i) }
+  claim @next() == next and @size() == (old self).size() and @keys == old @keys
+  claim every i in 0..slots_per_bucket { @tile(i) == (old self).tile(i) }
 
   @link_plus_one = if next is some(link) { u32(link + 1) } else { 0 }
 }
 
 pub inline fn Bucket.find(self, key: Key) -> Slot? {
-  tested claim if result is some(slot) {
+  claim if result is some(slot) {
     slot < @size() and @keys[slot] == key
   } else {
     every slot in 0..slots_per_bucket { slot >= @size() or @keys[slot] != key }
@@ -78,8 +78,8 @@ pub inline fn Bucket.tile(self, slot: Slot) -> Tile {
 }
 
 pub fn Bucket.set_tile(edit self, slot: Slot, tile: Tile) {
-  tested claim @size() == (old self).size() and @next() == (old self).next() and @keys == old @keys
-  tested claim every i in 0..slots_per_bucket {
+  claim @size() == (old self).size() and @next() == (old self).next() and @keys == old @keys
+  claim every i in 0..slots_per_bucket {
     @tile(i) == if i == slot { tile } else { (old self).tile(i) }
   }
 
@@ -95,9 +95,9 @@ pub fn Bucket.push(edit self, key: Key, tile: Tile) {
 
   spec added = (old self).size()
 
-  tested claim @size() == added + 1 and @next() == (old self).next()
-  tested claim @keys[added] == key and @tile(added) == tile
-  tested claim every i in 0..added {
+  claim @size() == added + 1 and @next() == (old self).next()
+  claim @keys[added] == key and @tile(added) == tile
+  claim every i in 0..added {
     @keys[i] == (old @keys)[i] and @tile(i) == (old self).tile(i)
   }
 
