@@ -5,7 +5,6 @@
 
 pub module
 
-import hint
 import ./grid { Key, Packed, Place, blank, key_of, pack, place_of, point_of, unpack }
 import ./hashing { Round, hash }
 import ./recent { Recent }
@@ -41,7 +40,7 @@ pub type GridTable {
   claim @chains.heads.size == @round.bucket_count()
   claim @tile_count <= max_load * @chains.heads.size
 
-// The seed chooses the hash. It changes which cells share a bucket, and never what a lookup finds.
+// The seed chooses the hash. It changes which tiles share a bucket, and never what a lookup finds.
 pub fn GridTable.new(seed: u64 = 0) -> GridTable {
   GridTable {
     size: 0,
@@ -90,9 +89,8 @@ pub inline fn GridTable.put(edit self, point: Point, cell: Cell) -> ignorable Ce
   unpack(replaced)
 }
 
+// Stores a cell whose tile isn't a recent one, and returns the one that it replaced.
 fn GridTable.put_by_hash(edit self, key: Key, place: Place, cell: Packed) -> Packed {
-  hint.no_inline()
-
   home = @home(key)
   is_dense = @size > dense_average * @tile_count
   var replaced = blank, is_new_tile = false
