@@ -1,7 +1,8 @@
 # Notes
 
 ## Open questions about the spec
-- **What is in a cell record?** The spec only says that it's small. Here it's four bytes: a surface, a level of dirt and a count of visits. Five of those, with their coordinates and a link, fill a 64-byte line exactly, so the table isn't generic in its record.
+- **Must a bucket hold the records themselves?** The spec asks for linear hashing, with buckets of one cache line, overflow chains and fixed segments, and doesn't say what an entry is. Here it's a tile of 16 by 16 cells, whose records are kept outside the bucket once there are two. So `bucket_count()` grows with tiles, `most_touched` doesn't count a tile's own memory, and `survey().bucket_bytes` does.
+- **What is in a cell record?** The spec only says that it's small. Here it's four bytes: a surface, a level of dirt and a count of visits. The table packs those into one word, with a bit to say that it's in use, so it isn't generic in its record.
 - **Is the steering budget enforced?** The spec says that the table reports its worst operation "for comparison". So the table never refuses a cell to stay within a budget, and the caller does the comparing.
 - **Can a cell be removed?** The spec speaks only of growth, so it can't. It can be overwritten.
 
@@ -14,4 +15,4 @@
 
 ## Other rules that a user would notice
 - Every pair of 32-bit signed coordinates is a valid point. None is reserved to mean "empty".
-- Overwriting a cell never splits a bucket.
+- Overwriting a cell never splits a bucket, and nor does adding one to a tile that has others.

@@ -26,7 +26,7 @@ A `Point` is any two i32s. A `Cell` has a `surface` (`:floor`, `:carpet`, `:obst
 | `most_touched` | The most buckets that any one `get` or `put` has read or written. |
 | `size`, `bucket_count()` | The number of cells, and of buckets apart from overflow. |
 | `each(visit)` | Calls `visit(point, cell)` for every cell. It reads the whole table. |
-| `survey()` | Counts chains by length, overflow buckets and bytes. It reads the whole table. |
+| `survey()` | Counts chains by length, overflow buckets, and the bytes of buckets and cells together. It reads the whole table. |
 
 ## The demo
 
@@ -37,37 +37,61 @@ A simulated vacuum explores an endless house, and steers by its own map. It draw
 
 | Cells | Time | Memory | Longest chain | Worst operation | Slowest step |
 |-|-|-|-|-|-|
-| 5 million | 1.3 s | 119 MB | 4 buckets | 7 buckets | 0.3 ms |
-| 150 million | 42 s | 3.6 GB | 4 buckets | 8 buckets | 2.3 ms |
+| 5 million | 0.5 s | 47 MB | 3 buckets | 7 buckets | 0.4 ms |
+| 150 million | 15 s | 1.2 GB | 3 buckets | 7 buckets | 0.9 ms |
 
-bench/main.stet, which builds the same way, times five million cells. The built-in Map is about twice as fast on average, but its worst pause is a hundred times as long. All of these times are from a 2.1 GHz Xeon.
+## Speed
+
+The programs in bench/ build the same way. All of these times are from a shared 2 GHz Xeon, and drift by a quarter with its load. "Before" is this package's earlier design, which hashed each cell.
+
+bench/mapping.stet is a robot's run to twenty million cells. At each step it looks up four neighbors, stores the new ones and overwrites its own cell. Every thousand steps a planner looks up a thousand scattered cells. Those wait for memory, take half the time, and are no faster than before.
+
+| The robot picks a heading | Steps | Time | Memory | Before |
+|-|-|-|-|-|
+| every 8 steps or so | 15 million | 1.8 s | 174 MB | 5.5 s, 478 MB |
+| every 64 | 9 million | 1.2 s | 387 MB | 4.0 s, 476 MB |
+| at every step | 102 million | 10.5 s | 164 MB | 18.7 s, 519 MB |
+
+bench/main.stet fills a square of five million cells, beside the built-in Map.
 
 | | Put, by rows or shuffled | Get, by rows or shuffled | Slowest put |
 |-|-|-|-|
-| GridTable | 69 or 107 ns | 33 or 46 ns | 0.5 ms |
-| Map | 40 or 50 ns | 16 or 33 ns | 50 ms |
+| GridTable | 4 or 67 ns | 8 or 52 ns | 0.4 ms |
+| Map | 46 or 91 ns | 18 or 43 ns | 87 ms |
+
+bench/shapes.stet has maps of two million cells that a robot wouldn't make. Before, each took about 105 ns a put, 44 ns a get and 23 bytes a cell. It also fills and reads tiny tables: 5 cells take 0.26 µs, up from 0.19, and 100 take 2.5 µs, down from 3.2.
+
+| | Put | Get | Bytes a cell |
+|-|-|-|-|
+| One row | 54 ns | 24 ns | 66 |
+| Every 8th cell of every 8th row | 62 ns | 34 ns | 24 |
+| 1% of a square, at random | 132 ns | 82 ns | 30 |
+| Far apart | 134 ns | 50 ns | 34 |
 
 ## How it works
 
-- **A bucket** is 64 bytes: five keys, five records, and a word for its size and its link. The table is too full above three cells for each bucket.
-- **The hash** scatters tiles of 8 by 8 cells, and keeps each tile in 64 neighboring buckets. Chains are short by probability only. Someone who knows the seed can choose points that make one long, and `most_touched` will show it.
-- **Overflow buckets** come from a pool. A split builds both halves from its own chain's buckets, and those left over are reused before the pool grows. The pool can reach 32 GB, which takes billions of cells, and past that `put` panics.
-- **Segments** hold 4,096 buckets each, and are reserved whole but filled a bucket at a time, so growth moves no bucket. Only their directory, at 24 bytes a segment, is ever reallocated. If you copy a table, the copy doesn't keep the reserved space, so its two unfinished segments may move as they fill.
+- **A tile** is a square of 16 by 16 cells, and has one entry in the table. A lone cell stays in the entry. Up to twelve are listed in a *line* of 64 bytes, and more get a *block* of 1 KB, with four bytes for each cell. While the map is dense, a new tile starts with a block. A full square takes just over 4 bytes a cell, and a map with thirteen cells in every tile takes 82.
+- **A bucket** is 64 bytes: four entries, a size and a link. The table is too full above two tiles for each bucket. A split moves entries, and never a line or a block.
+- **Recent blocks** are remembered in 64 slots, so most of a robot's operations touch no bucket.
+- **The hash** scatters tiles at random. Chains are short by probability only. Someone who knows the seed can choose points that make one long, and `most_touched` will show it.
+- **Overflow buckets** come from a pool. A split builds both halves from its own chain's buckets, and those left over are reused before the pool grows. Lines that tiles outgrow are reused too. Each of those pools can reach 256 GB, and the blocks 4 TB, and past that `put` panics.
+- **Segments** hold 4,096 buckets or lines each, and are reserved whole but filled one at a time, so growth moves nothing. Blocks come in segments of 64 KB, which are zeroed whole. Only the directories of segments are ever reallocated. If you copy a table, the copy doesn't keep the reserved space, so its three unfinished segments of buckets and lines may move as they fill.
 
-`most_touched` counts buckets and not time, so it doesn't show what the allocator or the operating system takes to supply memory.
+`most_touched` counts buckets and not time. It leaves out the one line or block that holds the cell, or both when a tile outgrows its line, and it doesn't show what it takes to get and zero memory.
 
 ## What's proved, and what's tested
 
 These are proved, for calls that return:
-- A `put` splits at most one bucket, the next in turn, and does so exactly when the table is too full.
+- A `put` splits at most one bucket, the next in turn, and does so exactly when the table's count of tiles is too high. That the count is right is only tested.
 - At every stage of a round, a hash leads to a bucket that exists. A split changes where it leads only for the hashes that are picked to leave the split bucket, and those then lead to the new one.
-- No two points share a key. Within one bucket, a search finds a key exactly when it's there, and adding an entry or changing the link leaves the other entries alone.
+- No two points share both a tile and a place in it, and a record that's packed into four bytes comes back the same.
+- Within one bucket, a search finds a tile's key exactly when it's there, and adding an entry, changing one or changing the link leaves the other entries alone.
 - A `get` never allocates.
 
 These are only tested:
-- A lookup returns the last record stored, and no split loses or duplicates an entry. The table is compared with a plain Map after each split of six rounds, on generated steps and on points chosen to collide. A built program also reads back five million cells.
+- A lookup returns the last record stored, no split loses or duplicates an entry, a tile keeps its cells as it changes form, and a remembered block is the right one. The table is compared with a plain Map after each split of six rounds, on generated steps and paths, on points chosen to collide, and in a built program on a path of twenty million cells. Another reads back five million cells in each form of tile.
 - `most_touched` is exact, and a `put` leaves other chains alone. The test compares every bucket before and after each insertion.
-- No overflow bucket is leaked, and chains stay short for squares, lines and lattices.
+- No overflow bucket or line is leaked, and chains stay short for squares, rows and lattices of tiles.
 - The vacuum's map matches its house and its path.
 
-Indexes and sums are checked at run time where the compiler can't prove them safe. Stet has no way to declare a layout, so it was checked by hand, on x86-64 Linux, that a bucket takes 64 bytes and starts on a cache line.
+Indexes and sums are checked at run time where the compiler can't prove them safe. Stet has no way to declare a layout, so it was checked by hand, on x86-64 Linux, that a bucket and a line each take 64 bytes, and that they and the blocks start on a cache line.
