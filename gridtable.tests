@@ -1,4 +1,5 @@
 import random
+import sim
 import ./storage/bucket { Bucket }
 import ./storage/segments { Segments }
 
@@ -305,6 +306,45 @@ test "no density of map takes much memory" {
   }
 
   expect map.survey().bucket_bytes <= 82 * map.size
+}
+
+// Fills a row of tiles, which are by turns a lone cell and a line, with a block now and then.
+fn points_of_every_form(tiles: Size) -> List<Point> {
+  var points = List<Point>()
+  for tile in 0..tiles {
+    cells = if tile % 100 == 0 { 13 } else { 1 + tile % 2 }
+    for y in 0..cells { points.push(at(16 * tile, y)) }
+  }
+
+  points
+}
+
+const segment_bytes = 256 * 1024
+const block_segment_bytes = 64 * 1024
+const directory_bytes = 4096  // all that the four directories ask for, at these sizes
+
+// A bucket can't be moved or copied without asking for memory to put it in. So this watches the
+// heap, which also holds `bucket_bytes` to what's really taken.
+test "a growing table only ever asks for the segments that it goes on to fill" {
+  var map = GridTable.new()
+  var allocated = sim.bytes_allocated(() => { map = GridTable.new() })
+  for point in points_of_every_form(160_000) {
+    bytes = sim.bytes_allocated(() => { map.put(point, Cell {}) })
+    expect bytes % block_segment_bytes <= directory_bytes
+    expect bytes <= 2 * segment_bytes + directory_bytes
+    allocated += bytes
+  }
+
+  chains = map.chains
+  expect chains.heads.size == 80_000 and chains.overflow.buckets.size > 4096
+  lines = 80_000
+  blocks = 1600
+  bucket_segments = chains.heads.size.ceil_div(4096) + chains.overflow.buckets.size.ceil_div(4096)
+  in_segments = (bucket_segments + lines.ceil_div(4096)) * segment_bytes
+    + blocks.ceil_div(64) * block_segment_bytes
+  expect in_segments <= allocated <= in_segments + directory_bytes
+  expect map.survey().bucket_bytes
+    == 64 * (chains.heads.size + chains.overflow.buckets.size + lines) + 1024 * blocks
 }
 
 type Shape = square | row | column | diagonal | lattice | far_apart

@@ -1,3 +1,5 @@
+import sim
+
 const any_tile = Tile.block(Block(0))
 
 test "an unused slot isn't mistaken for the origin" {
@@ -19,4 +21,10 @@ test "a full bucket keeps its size beside the smallest and the largest link" {
 
   bucket.set_next(none)
   expect bucket.size() == 4 and bucket.next() is none
+}
+
+test "a bucket takes one cache line of the heap" {
+  var buckets = List<Bucket>()
+  expect sim.bytes_allocated(() => buckets.reserve_exact(100)) == 100 * 64
+  expect bytes_per_bucket == 64
 }

@@ -1,3 +1,5 @@
+import sim
+
 test "a line holds twelve cells, and a full one can still be overwritten" {
   var listing = Listing.empty()
   for place in reverse 0..12 {
@@ -28,4 +30,10 @@ test "spare lines are emptied and reused, the latest first, before the pool grow
   }
 
   expect lines.at(Line(1)).get(7) == Packed(1)
+}
+
+test "a line takes one cache line of the heap" {
+  var listings = List<Listing>()
+  expect sim.bytes_allocated(() => listings.reserve_exact(100)) == 100 * 64
+  expect bytes_per_line == 64
 }
