@@ -75,7 +75,7 @@ bench/shapes.stet has maps of two million cells that a robot wouldn't make. Befo
 - **Recent blocks** are remembered in 64 slots, so most of a robot's operations touch no bucket.
 - **The hash** scatters tiles at random. Chains are short by probability only. Someone who knows the seed can choose points that make one long, and `most_touched` will show it.
 - **Overflow buckets** come from a pool. A split builds both halves from its own chain's buckets, and those left over are reused before the pool grows. Lines that tiles outgrow are reused too. Each of those pools can reach 256 GB, and the blocks 4 TB, and past that `put` panics.
-- **Segments** hold 4,096 buckets or lines each, and are reserved whole but filled one at a time, so growth moves nothing. Blocks come in segments of 64 KB, which are zeroed whole. Only the directories of segments are ever reallocated. If you copy a table, the copy doesn't keep the reserved space, so its three unfinished segments of buckets and lines may move as they fill.
+- **Segments** hold 4,096 buckets or lines each, and are reserved whole but filled one at a time, so growth moves nothing. Blocks come in segments of 64 KB, which are zeroed whole. Only the directories of segments are ever reallocated. If you copy a table, the copy doesn't keep the reserved space, so each of its three unfinished segments of buckets and lines moves once, when it's first added to. That's under 256 KB each, however large the table is.
 
 `most_touched` counts buckets and not time. It leaves out the one line or block that holds the cell, or both when a tile outgrows its line, and it doesn't show what it takes to get and zero memory.
 

@@ -12,13 +12,12 @@ pub fn Segments.at(self, index: Size) -> edit T {
 }
 
 pub fn Segments.push(edit self, item: T) {
-  if @size % items_per_segment == 0 {
-    // The segment is reserved and not filled, or this one call would touch all of its items.
-    var segment = List<T>()
-    segment.reserve_exact(items_per_segment)
-    @directory.push(segment)
-  }
+  if @size % items_per_segment == 0 { @directory.push([]) }
 
-  @directory[@size / items_per_segment].push(item)
+  // The segment is reserved and not filled, or one call would touch all of its items. Every push
+  // asks for the room, since a copy doesn't keep it, and would then move each time that it doubled.
+  edit segment = @directory[@size / items_per_segment]
+  segment.reserve_exact(items_per_segment - segment.size)
+  segment.push(item)
   @size += 1
 }
