@@ -60,7 +60,7 @@ pub inline fn GridTable.get(self, point: Point) -> Cell? {
 
   key = key_of(point)
   place = place_of(point)
-  if @recent.block_of(key) is some(block) { return unpack(@tiles.blocks.at(block, place)) }
+  if @recent.block_of(key) is some(block) { return unpack(@tiles.blocks.get(block, place)) }
 
   tile = try @chains.get(@home(key), key)
   unpack(@tiles.get(tile, place))
@@ -80,7 +80,7 @@ pub inline fn GridTable.put(edit self, point: Point, cell: Cell) -> ignorable Ce
   key = key_of(point)
   place = place_of(point)
   replaced = if @recent.block_of(key) is some(block) {
-    replace(edit @tiles.blocks.at(block, place), pack(cell))
+    @tiles.put_in_block(block, place, pack(cell))
   } else {
     @put_by_hash(key, place, pack(cell))
   }

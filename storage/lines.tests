@@ -19,7 +19,7 @@ test "spare lines are emptied and reused, the latest first, before the pool grow
   var lines = Lines.new()
   for _ in 0..3 {
     line = lines.add()
-    _ = lines.at(line).put(7, Packed(1))
+    _ = lines.put(line, 7, Packed(1))
   }
 
   lines.release(Line(2))

@@ -4,6 +4,11 @@
 const items_per_segment = 4096
 
 pub type Segments<T: Plain> { directory: List<List<T>>, pub readonly size: Size }
+  // Every segment but the last is full, and none outgrows the room that was reserved for it.
+  claim @directory.size == @size.ceil_div(items_per_segment)
+  claim every number, segment in @directory {
+    segment.size == min(items_per_segment, @size - number * items_per_segment)
+  }
 
 pub fn Segments.new() -> Segments<T> { Segments { directory: [], size: 0 } }
 
@@ -12,6 +17,9 @@ pub fn Segments.at(self, index: Size) -> edit T {
 }
 
 pub fn Segments.push(edit self, item: T) {
+  claim @size == old @size + 1 and identical(@at(old @size), item)
+  claim every index in 0..old @size { identical(@at(index), (old self).at(index)) }
+
   if @size % items_per_segment == 0 { @directory.push([]) }
 
   // The segment is reserved and not filled, or one call would touch all of its items. Every push
