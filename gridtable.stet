@@ -92,19 +92,20 @@ pub inline fn GridTable.put(edit self, point: Point, cell: Cell) -> ignorable Ce
 // Stores a cell whose tile isn't a recent one, and returns the one that it replaced.
 fn GridTable.put_by_hash(edit self, key: Key, place: Place, cell: Packed) -> Packed {
   home = @home(key)
+  search = @chains.search(home, key)
   is_dense = @size > dense_average * @tile_count
-  var replaced = blank, is_new_tile = false
-  walked = @chains.update(home, key, found => {
-    is_new_tile = found is none
-    var tile = found else @tiles.add(place, is_dense)
-    replaced = @tiles.put(edit tile, place, cell)
-    if tile is :block(block) { @recent.remember(key, block) }
-    tile
-  })
+  var tile = copy search.found?.tile else @tiles.add(place, is_dense)
+  replaced = @tiles.put(edit tile, place, cell)
+  if tile is :block(block) { @recent.remember(key, block) }
 
-  @tile_count += Int(is_new_tile)
+  var touched = search.touched
+  if search.found is some(found) {
+    @chains.set_tile(home, found.spot, tile)
+  } else {
+    touched += Int(@chains.add(home, key, tile))
+    @tile_count += 1
+  }
 
-  var touched = walked
   if @tile_count > max_load * @round.bucket_count() {
     length = @chains.split(@round.next_to_split, stored => @round.moves(hash(stored, @seed)))
 

@@ -1,6 +1,6 @@
 // Numbered chains of buckets. Which chain a key belongs in is for the caller to say.
 import ../grid { Key }
-import ./bucket { Bucket }
+import ./bucket { Bucket, Link, Slot }
 import ./overflow { Overflow }
 import ./segments { Segments }
 import ./tiles { Tile }
@@ -28,29 +28,51 @@ pub inline fn Chains.get(self, chain: Size, key: Key) -> Tile? {
   none
 }
 
-// Gives a key the tile that `change` makes from the one that it has, if any. Returns the number of
-// buckets that it touched.
-pub fn Chains.update(edit self, chain: Size, key: Key, change: fn(Tile?) -> Tile) -> Int {
-  edit head = @heads.at(chain)
+// Where an entry is in its chain. It's in the head if it's in no overflow bucket.
+pub data Spot { spill: Link?, slot: Slot }
+
+pub data Found { spot: Spot, tile: Tile }
+pub data Search { found: Found?, touched: Int }
+
+// Does what `get` does, and also says where the entry is, and how many buckets were read.
+pub inline fn Chains.search(self, chain: Size, key: Key) -> Search {
+  head = @heads.at(chain)
   if head.find(key) is some(slot) {
-    head.set_tile(slot, change(head.tile(slot)))
-    return 1
+    return Search {
+      found: Found { spot: Spot { spill: none, slot }, tile: head.tile(slot) },
+      touched: 1,
+    }
   }
 
   var next = head.next(), touched = 1
   while next is some(link) {
-    edit spill = @overflow.at(link)
+    spill = @overflow.at(link)
     touched += 1
     if spill.find(key) is some(slot) {
-      spill.set_tile(slot, change(spill.tile(slot)))
-      return touched
+      return Search {
+        found: Found { spot: Spot { spill: link, slot }, tile: spill.tile(slot) },
+        touched,
+      }
     }
 
     next = spill.next()
   }
 
-  took_bucket = @overflow.add(edit head, key, change(none))
-  touched + Int(took_bucket)
+  Search { found: none, touched }
+}
+
+// Changes the tile of an entry that a search has found.
+pub inline fn Chains.set_tile(edit self, chain: Size, spot: Spot, tile: Tile) {
+  if spot.spill is some(link) {
+    @overflow.at(link).set_tile(spot.slot, tile)
+  } else {
+    @heads.at(chain).set_tile(spot.slot, tile)
+  }
+}
+
+// Adds an entry to a chain, and returns whether that took another bucket.
+pub inline fn Chains.add(edit self, chain: Size, key: Key, tile: Tile) -> Bool {
+  @overflow.add(edit @heads.at(chain), key, tile)
 }
 
 // Adds a chain at the end, and gives it the entries of an existing one that `moves` picks.
