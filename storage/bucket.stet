@@ -26,8 +26,32 @@ pub type Bucket {
   slots_in_use: SlotCount,
 }
 
+pub spec data Entry { key: Key, tile: Tile }
+
+// How many of the slots below `end` hold an entry. Claims count copies, so that one equation rules
+// out both losing an entry and doubling it.
+pub spec fn Bucket.copies_below(self, end: Int, entry: Entry) -> Int {
+  claim result >= 0
+
+  if end <= 0 or end > slots_per_bucket { return 0 }
+  @copies_below(end - 1, entry) + Int(@entry(end - 1) == entry)
+}
+
+pub spec fn Bucket.copies(self, entry: Entry) -> Int {
+  opaque
+
+  claim result >= 0
+
+  @copies_below(@size(), entry)
+}
+
+pub spec fn Bucket.entry(self, slot: Slot) -> Entry {
+  Entry { key: @keys[slot], tile: @tile(slot) }
+}
+
 pub fn Bucket.empty() -> Bucket {
   claim result.size() == 0 and result.next() is none
+  claim every entry: Entry { result.copies(entry) == 0 }
 
   Bucket {
     keys: [Key(0); slots_per_bucket],
@@ -48,6 +72,7 @@ pub fn Bucket.next(self) -> Link? { Link.of(Int(@link_plus_one) - 1) }
 pub fn Bucket.set_next(edit self, next: Link?) {
   claim @next() == next and @size() == (old self).size() and @keys == old @keys
   claim every i in 0..slots_per_bucket { @tile(i) == (old self).tile(i) }
+  claim every entry: Entry { @copies(entry) == (old self).copies(entry) }
 
   @link_plus_one = if next is some(link) { u32(link + 1) } else { 0 }
 }
@@ -57,6 +82,12 @@ pub inline fn Bucket.find(self, key: Key) -> Slot? {
     slot < @size() and @keys[slot] == key
   } else {
     every slot in 0..slots_per_bucket { slot >= @size() or @keys[slot] != key }
+  }
+
+  claim if result is some(slot) {
+    @copies(@entry(slot)) > 0
+  } else {
+    every entry: Entry { entry.key != key or @copies(entry) == 0 }
   }
 
   // Comparing every slot is faster than stopping at a match, which the processor can't predict.
@@ -83,6 +114,15 @@ pub fn Bucket.set_tile(edit self, slot: Slot, tile: Tile) {
     @tile(i) == if i == slot { tile } else { (old self).tile(i) }
   }
 
+  claim if slot < @size() {
+    every entry: Entry {
+      @copies(entry)
+        == (old self).copies(entry)
+          - Int(entry == (old self).entry(slot))
+          + Int(entry == @entry(slot))
+    }
+  }
+
   (@forms[slot], @places[slot], @words[slot]) = match tile {
     :block(block) => (Form.block, u8(0), u32(block))
     :line(line) => (Form.line, u8(0), u32(line))
@@ -99,6 +139,10 @@ pub fn Bucket.push(edit self, key: Key, tile: Tile) {
   claim @keys[added] == key and @tile(added) == tile
   claim every i in 0..added {
     @keys[i] == (old @keys)[i] and @tile(i) == (old self).tile(i)
+  }
+
+  claim every entry: Entry {
+    @copies(entry) == (old self).copies(entry) + Int(entry == Entry { key, tile })
   }
 
   slot = @size()

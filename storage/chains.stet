@@ -1,25 +1,106 @@
 // Numbered chains of buckets. Which chain a key belongs in is for the caller to say.
 import ../grid { Key }
-import ./bucket { Bucket, Link, Slot }
-import ./overflow { Overflow }
+import ./bucket { Bucket, Entry, Link, Slot, slots_per_bucket }
+import ./halves { divide }
+import ./overflow { Overflow, one_bucket_changes_copies, same_buckets_have_same_copies }
 import ./segments { Segments }
 import ./tiles { Tile }
 
-pub type Chains { pub readonly heads: Segments<Bucket>, pub readonly overflow: Overflow }
+pub type Chains {
+  pub readonly heads: Segments<Bucket>,
+  pub readonly overflow: Overflow,
+  pub readonly links: ProofOnly<List<List<Link>>>,  // each chain's overflow buckets, in order
+}
+  claim @links.size == @heads.size
+  claim every chain, links in @links { @overflow.is_chain(@heads.at(chain), links) }
+  // No overflow bucket is in two chains, and none is leaked.
+  claim every chain, links in @links {
+    every other, others in @links {
+      other == chain or every link in links { not others.has(link) }
+    }
+  }
+  claim @links.sum(links => links.size) + @overflow.spare == @overflow.buckets.size
+
+// How many times a chain holds an entry.
+pub spec fn Chains.copies(self, chain: Int, entry: Entry) -> Int {
+  if chain < 0 or chain >= @heads.size { return 0 }
+  @heads.at(chain).copies(entry) + @overflow.copies(@links[chain], entry)
+}
+
+// The number of buckets in a chain.
+pub spec fn Chains.length(self, chain: Int) -> Int {
+  if 0 <= chain < @links.size { 1 + @links[chain].size } else { 0 }
+}
+
+// Whether a chain has the buckets that it had, and each of them holds what it did.
+pub spec fn Chains.keeps(self, before: Chains, chain: Int) -> Bool {
+  0 <= chain < before.heads.size <= @heads.size
+    and @heads.at(chain) == before.heads.at(chain)
+    and @links[chain] == before.links[chain]
+    and every link in @links[chain] { @overflow.at(link) == before.overflow.at(link) }
+}
+
+pub spec fn Chains.keeps_all_but(self, before: Chains, chain: Int) -> Bool {
+  every other in 0..before.heads.size {
+    if other != chain {
+      @keeps(before, other)
+        and every entry: Entry { @copies(other, entry) == before.copies(other, entry) }
+    }
+  }
+}
+
+// Whether a chain holds this tile for a key, or holds none for it if the tile is none.
+pub spec fn Chains.holds(self, chain: Int, key: Key, tile: Tile?) -> Bool {
+  if tile is some(found) {
+    @copies(chain, Entry { key, tile: found }) > 0
+  } else {
+    every entry: Entry { entry.key != key or @copies(chain, entry) == 0 }
+  }
+}
+
+pub spec fn Chains.entry_at(self, chain: Size, spot: Spot) -> Entry? {
+  if chain >= @heads.size { return none }
+  if spot.spill is some(link) and not @links[chain].has(link) { return none }
+  bucket = if spot.spill is some(link) { @overflow.at(link) } else { @heads.at(chain) }
+  if spot.slot < bucket.size() { bucket.entry(spot.slot) } else { none }
+}
+
+// Whether `rest` is the end of a chain, and the buckets before it don't have a key.
+spec fn Chains.is_only_in(self, chain: Size, key: Key, rest: [Link]) -> Bool {
+  rest.size < @length(chain)
+    and rest == @links[chain][@links[chain].size - rest.size..]
+    and every entry: Entry {
+      entry.key != key or @copies(chain, entry) == @overflow.copies(rest, entry)
+    }
+}
 
 // Starts with one empty chain.
 pub fn Chains.new() -> Chains {
+  claim result.heads.size == 1 and result.length(0) == 1
+  claim every entry: Entry { result.copies(0, entry) == 0 }
+
   var heads = Segments<Bucket>.new()
   heads.push(Bucket.empty())
-  Chains { heads, overflow: Overflow.new() }
+  Chains { heads, overflow: Overflow.new(), links: proof_only([[]]) }
 }
 
 pub inline fn Chains.get(self, chain: Size, key: Key) -> Tile? {
+  proved require chain < @heads.size
+
+  claim @holds(chain, key, result)
+  claim Bucket.find.calls.size <= @length(chain)
+
   head = @heads.at(chain)
   if head.find(key) is some(slot) { return head.tile(slot) }
 
   var next = head.next()
+  spec var rest = @links[chain]
   while next is some(link) {
+    invariant @is_only_in(chain, key, rest) and next == rest.first()
+    invariant Bucket.find.calls.size + rest.size == @length(chain)
+    decreases rest.size
+
+    spec rest = rest[1..]
     spill = @overflow.at(link)
     if spill.find(key) is some(slot) { return spill.tile(slot) }
     next = spill.next()
@@ -36,6 +117,17 @@ pub data Search { found: Found?, touched: Int }
 
 // Does what `get` does, and also says where the entry is, and how many buckets were read.
 pub inline fn Chains.search(self, chain: Size, key: Key) -> Search {
+  proved require chain < @heads.size
+
+  claim @holds(chain, key, result.found?.tile)
+  claim result.touched == Bucket.find.calls.size
+  claim if result.found is some(found) {
+    @entry_at(chain, found.spot) == Entry { key, tile: found.tile }
+      and result.touched <= @length(chain)
+  } else {
+    result.touched == @length(chain)
+  }
+
   head = @heads.at(chain)
   if head.find(key) is some(slot) {
     return Search {
@@ -45,7 +137,13 @@ pub inline fn Chains.search(self, chain: Size, key: Key) -> Search {
   }
 
   var next = head.next(), touched = 1
+  spec var rest = @links[chain]
   while next is some(link) {
+    invariant @is_only_in(chain, key, rest) and next == rest.first()
+    invariant touched == Bucket.find.calls.size and touched + rest.size == @length(chain)
+    decreases rest.size
+
+    spec rest = rest[1..]
     spill = @overflow.at(link)
     touched += 1
     if spill.find(key) is some(slot) {
@@ -63,37 +161,69 @@ pub inline fn Chains.search(self, chain: Size, key: Key) -> Search {
 
 // Changes the tile of an entry that a search has found.
 pub inline fn Chains.set_tile(edit self, chain: Size, spot: Spot, tile: Tile) {
+  proved require @entry_at(chain, spot) is not none
+
+  claim if (old self).entry_at(chain, spot) is some(was) {
+    every entry: Entry {
+      @copies(chain, entry)
+        == (old self).copies(chain, entry) - Int(entry == was) + Int(entry == Entry { ..was, tile })
+    }
+  }
+
+  claim @keeps_all_but(old self, chain) and @links == old @links
+
   if spot.spill is some(link) {
-    @overflow.at(link).set_tile(spot.slot, tile)
+    @overflow.set_tile(link, spot.slot, tile)
+    proof one_bucket_changes_copies(old @overflow, @overflow, @links[chain], link)
   } else {
     @heads.at(chain).set_tile(spot.slot, tile)
   }
+
+  proof other_chains_are_kept(old self, @overflow, chain, @links[chain])
 }
 
 // Adds an entry to a chain, and returns whether that took another bucket.
 pub inline fn Chains.add(edit self, chain: Size, key: Key, tile: Tile) -> Bool {
-  @overflow.add(edit @heads.at(chain), key, tile)
+  proved require chain < @heads.size
+
+  claim every entry: Entry {
+    @copies(chain, entry) == (old self).copies(chain, entry) + Int(entry == Entry { key, tile })
+  }
+
+  claim @length(chain) == (old self).length(chain) + Int(result)
+  claim @keeps_all_but(old self, chain) and @heads.size == old @heads.size
+
+  var links: ProofOnly<List<Link>> = proof_only(@links[chain])
+  took_bucket = @overflow.add(edit @heads.at(chain), edit links, key, tile)
+  @links = proof_only(@links.with_item_at(chain, links))
+  proof other_chains_are_kept(old self, @overflow, chain, links)
+  took_bucket
 }
 
 // Adds a chain at the end, and gives it the entries of an existing one that `moves` picks.
 // Returns the old chain's length. Its buckets and the new head are the only ones touched.
 pub fn Chains.split(edit self, chain: Size, moves: fn(Key) -> Bool) -> Int {
-  // Each overflow bucket is released before its entries are dealt out. That way the two halves are
-  // built from the old chain's own buckets, and never need another from the pool.
-  var halves = [Bucket.empty(); 2], source = @heads.at(chain), length = 1
-  loop {
-    for slot in 0..source.size() {
-      key = source.keys[slot]
-      _ = @overflow.add(edit halves[Int(moves(key))], key, source.tile(slot))
-    }
+  proved require chain < @heads.size
 
-    link = source.next() else break
-    source = @overflow.release(link)
-    length += 1
+  spec added = old @heads.size
+
+  // Each entry ends up in just the half that it's picked for, as many times as it was there.
+  claim every entry: Entry {
+    had = (old self).copies(chain, entry)
+    @copies(chain, entry) == (if moves(entry.key) { 0 } else { had })
+      and @copies(added, entry) == (if moves(entry.key) { had } else { 0 })
   }
 
-  @heads.at(chain) = halves[0]
-  @heads.push(halves[1])
+  claim @keeps_all_but(old self, chain) and @heads.size == added + 1
+  claim result == (old self).length(chain) and @length(chain) + @length(added) <= result + 1
+  claim @overflow.keeps_all_but(old @overflow, (old @links)[chain])
+  claim @overflow.buckets.size == old @overflow.buckets.size
+
+  (halves, length) = divide(edit @overflow, @heads.at(chain), proof_only(@links[chain]), moves)
+  @heads.at(chain) = halves.heads[0]
+  @heads.push(halves.heads[1])
+  @links = proof_only(@links.with_item_at(chain, halves.links[0]) + [halves.links[1]])
+  proof other_chains_are_kept(old self, @overflow, chain, (old @links)[chain])
   length
 }
 
@@ -103,5 +233,29 @@ pub fn Chains.each_bucket<E>(self, chain: Size, visit: fn(Bucket) fails E) fails
   while next is some(link) {
     visit(@overflow.at(link))
     next = @overflow.at(link).next()
+  }
+}
+
+// A change to one chain's overflow buckets, and to spare ones, leaves the other chains whole.
+proof fn other_chains_are_kept(before: Chains, overflow: Overflow, chain: Size, changed: [Link]) {
+  require chain < before.heads.size, overflow.keeps_all_but(before.overflow, changed)
+  require every link in changed {
+    before.links[chain].has(link)
+      or before.overflow.spares.has(link)
+      or link >= before.overflow.buckets.size
+  }
+
+  claim every other, links in before.links {
+    if other != chain {
+      overflow.is_chain(before.heads.at(other), links)
+        and (every link in links {
+          not changed.has(link) and overflow.at(link) == before.overflow.at(link)
+        })
+        and every entry: Entry {
+          overflow.copies(links, entry) == before.overflow.copies(links, entry)
+        }
+    }
+  } by {
+    same_buckets_have_same_copies(before.overflow, overflow, links)
   }
 }

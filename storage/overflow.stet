@@ -1,6 +1,6 @@
 // The pool of buckets that chains spill into.
 import ../grid { Key }
-import ./bucket { Bucket, Link }
+import ./bucket { Bucket, Entry, Link, Slot, slots_per_bucket }
 import ./segments { Segments }
 import ./tiles { Tile }
 
@@ -9,48 +9,195 @@ pub type Overflow {
   pub readonly buckets: Segments<Bucket>,
   first_spare: Link?,
   pub readonly spare: Size,
+  pub readonly spares: ProofOnly<List<Link>>,  // in the order that they'll be reused
+}
+  claim @spare == @spares.size and is_trail(@buckets, @first_spare, @spares)
+
+// Whether following the links from `first` passes exactly these buckets, each of them once.
+spec fn is_trail(buckets: Segments<Bucket>, first: Link?, links: [Link]) -> Bool {
+  first == links.first()
+    and (every i, link in links {
+      link < buckets.size and buckets.at(link).next() == links.get(i + 1)
+    })
+    and every later in 0..links.size {
+      every i in 0..later { links[i] != links[later] }
+    }
+}
+
+// Whether these are the overflow buckets of the chain that starts at head.
+pub spec fn Overflow.is_chain(self, head: Bucket, links: [Link]) -> Bool {
+  is_trail(@buckets, head.next(), links) and every link in links { not @spares.has(link) }
+}
+
+// How many times some overflow buckets hold an entry.
+pub spec fn Overflow.copies(self, links: [Link], entry: Entry) -> Int {
+  claim result >= 0
+
+  link = links.first() else return 0
+  if link >= @buckets.size { return 0 }
+  @at(link).copies(entry) + @copies(links[1..], entry)
+}
+
+// Whether every bucket but these holds what it did, and is spare just if it was.
+pub spec fn Overflow.keeps_all_but(self, before: Overflow, links: [Link]) -> Bool {
+  @buckets.size >= before.buckets.size and every link: Link {
+    if link < before.buckets.size and not links.has(link) {
+      @at(link) == before.at(link) and @spares.has(link) == before.spares.has(link)
+    }
+  }
+}
+
+// The number of entries in a chain, given that only its first two buckets can have room.
+pub spec fn Overflow.load(self, head: Bucket, links: [Link]) -> Int {
+  second = links.first() else return head.size()
+  if second >= @buckets.size { return 0 }
+  head.size() + @at(second).size() + slots_per_bucket * (links.size - 1)
+}
+
+pub proof fn same_buckets_have_same_copies(before: Overflow, after: Overflow, links: [Link]) {
+  require every link in links {
+    link < before.buckets.size and link < after.buckets.size and after.at(link) == before.at(link)
+  }
+
+  claim every entry: Entry { after.copies(links, entry) == before.copies(links, entry) }
+
+  if links.size > 0 { same_buckets_have_same_copies(before, after, links[1..]) }
+}
+
+pub proof fn one_bucket_changes_copies(
+  before: Overflow,
+  after: Overflow,
+  links: [Link],
+  changed: Link,
+) {
+  require after.keeps_all_but(before, [changed]), changed < before.buckets.size
+  require every link in links { link < before.buckets.size }
+  require every later in 0..links.size {
+    every i in 0..later { links[i] != links[later] }
+  }
+
+  claim every entry: Entry {
+    after.copies(links, entry) - before.copies(links, entry)
+      == if links.has(changed) {
+        after.at(changed).copies(entry) - before.at(changed).copies(entry)
+      } else {
+        0
+      }
+  }
+
+  if links.size > 0 {
+    one_bucket_changes_copies(before, after, links[1..], changed)
+  }
 }
 
 pub fn Overflow.new() -> Overflow {
-  Overflow { buckets: Segments.new(), first_spare: none, spare: 0 }
+  Overflow { buckets: Segments.new(), first_spare: none, spare: 0, spares: proof_only([]) }
 }
 
-pub fn Overflow.at(self, link: Link) -> edit Bucket { @buckets.at(link) }
+pub fn Overflow.at(self, link: Link) -> read Bucket { @buckets.at(link) }
+
+pub inline fn Overflow.set_tile(edit self, link: Link, slot: Slot, tile: Tile) {
+  proved require link < @buckets.size and not @spares.has(link) and slot < @at(link).size()
+
+  spec was = (old self).at(link).entry(slot)
+
+  claim @keeps_all_but(old self, [link]) and @buckets.size == old @buckets.size
+  claim @spares == old @spares and @at(link).next() == (old self).at(link).next()
+  claim every entry: Entry {
+    @at(link).copies(entry)
+      == (old self).at(link).copies(entry) - Int(entry == was) + Int(entry == Entry { ..was, tile })
+  }
+
+  @buckets.at(link).set_tile(slot, tile)
+}
 
 // Adds an entry to the chain that starts at head, and returns whether that took another bucket.
 // A new bucket goes straight after the head, so only a chain's first two can ever have room.
-pub inline fn Overflow.add(edit self, edit head: Bucket, key: Key, tile: Tile) -> Bool {
+pub inline fn Overflow.add(
+  edit self,
+  edit head: Bucket,
+  edit links: ProofOnly<List<Link>>,
+  key: Key,
+  tile: Tile,
+) -> Bool {
+  proved require @is_chain(head, links)
+
+  claim @is_chain(head, links) and @keeps_all_but(old self, links)
+  claim every entry: Entry {
+    head.copies(entry) + @copies(links, entry)
+      == (old head).copies(entry)
+        + (old self).copies(old links, entry)
+        + Int(entry == Entry { key, tile })
+  }
+
+  // A chain only takes a bucket when it's full, and the pool only grows when none is spare.
+  claim @load(head, links) == (old self).load(old head, old links) + 1
+  claim if result { @load(head, links) > slots_per_bucket * links.size }
+  claim if not result {
+    links == old links and @spares == old @spares and @buckets.size == old @buckets.size
+  } else if old @spare > 0 {
+    links == (old @spares)[..1] + old links
+      and @spares == (old @spares)[1..]
+      and @buckets.size == old @buckets.size
+  } else {
+    links == [old @buckets.size] + old links
+      and @spare == 0
+      and @buckets.size == old @buckets.size + 1
+  }
+
   if head.has_room() {
     head.push(key, tile)
     return false
   }
 
   if head.next() is some(second) and @at(second).has_room() {
-    @at(second).push(key, tile)
+    @buckets.at(second).push(key, tile)
+    proof same_buckets_have_same_copies(old self, self, links[1..])
     return false
   }
 
   var spill = Bucket.empty()
   spill.push(key, tile)
   spill.set_next(head.next())
-  head.set_next(@store(spill))
+  link = @store(spill)
+  head.set_next(link)
+  proof same_buckets_have_same_copies(old self, self, links)
+  links = proof_only([link] + links)
   true
 }
 
 // Makes a bucket spare, and returns what it held. The last one released is the first to be reused.
 pub fn Overflow.release(edit self, link: Link) -> Bucket {
-  released = @at(link)
-  @at(link).set_next(@first_spare)
+  proved require link < @buckets.size and not @spares.has(link)
+
+  claim result == (old self).at(link) and @spares == [link] + old @spares
+  claim @keeps_all_but(old self, [link]) and @buckets.size == old @buckets.size
+
+  released = @buckets.at(link)
+  @buckets.at(link).set_next(@first_spare)
   @first_spare = link
   @spare += 1
+  @spares = proof_only([link] + @spares)
   released
 }
 
 fn Overflow.store(edit self, bucket: Bucket) -> Link {
+  claim if old @spare > 0 {
+    result == (old @spares)[0]
+      and @spares == (old @spares)[1..]
+      and @buckets.size == old @buckets.size
+  } else {
+    result == old @buckets.size and @spare == 0 and @buckets.size == result + 1
+  }
+
+  claim result < @buckets.size and @at(result) == bucket and not @spares.has(result)
+  claim @keeps_all_but(old self, [result])
+
   if @first_spare is some(reused) {
     @first_spare = @at(reused).next()
     @spare -= 1
-    @at(reused) = bucket
+    @spares = proof_only(@spares[1..])
+    @buckets.at(reused) = bucket
     return reused
   }
 

@@ -2,9 +2,9 @@ import ./blocks { Block }
 
 // Adds entries to a chain, and returns the positions of those that took another bucket.
 fn Overflow.fill(edit self, edit head: Bucket, count: Int) -> List<Int> {
-  var spills = List<Int>()
+  var spills = List<Int>(), links: ProofOnly<List<Link>> = proof_only([])
   for x in 0..count {
-    if @add(edit head, Key(u64(x)), :block(Block(0))) { spills.push(x) }
+    if @add(edit head, edit links, Key(u64(x)), :block(Block(0))) { spills.push(x) }
   }
 
   spills
