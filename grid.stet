@@ -15,6 +15,8 @@ pub const blank = Packed(0)
 const is_stored_bit: u32 = 4
 
 pub fn pack(cell: Cell) -> Packed {
+  claim result != blank
+
   Packed(u32(Int(cell.surface)) | is_stored_bit | (u32(cell.dirt) << 8) | (u32(cell.visits) << 16))
 }
 
@@ -39,7 +41,13 @@ pub type Key = distinct u64
 // Where a cell is in its tile, counting row by row.
 pub type Place = u8
 
+pub spec fn is_corner(key: Key) -> Bool {
+  u64(key) & (u64(tile_mask) | (u64(tile_mask) << 32)) == 0
+}
+
 pub fn key_of(point: Point) -> Key {
+  claim is_corner(result)
+
   both = u64(u32.wrap(point.x)) | (u64(u32.wrap(point.y)) << 32)
   Key(both & ~(u64(tile_mask) | (u64(tile_mask) << 32)))
 }

@@ -7,6 +7,7 @@ pub module
 
 import ./grid { Key, Packed, Place, blank, key_of, pack, place_of, point_of, unpack }
 import ./hashing { Round, hash }
+import ./index { Index }
 import ./recent { Recent }
 import ./storage/bucket { bytes_per_bucket }
 import ./storage/chains { Chains }
@@ -36,12 +37,19 @@ pub type GridTable {
   tiles: Tiles,
   tile_count: Size,
   recent: Recent,
+  index: ProofOnly<Index>,
 }
   claim @chains.heads.size == @round.bucket_count()
   claim @tile_count <= max_load * @chains.heads.size
+  claim @tile_count == @index.size()
+  claim @index.matches_chains(@chains, @round, @seed)
+  claim @index.matches_tiles(@tiles)
+  claim @index.matches_recent(@recent)
 
 // The seed chooses the hash. It changes which tiles share a bucket, and never what a lookup finds.
 pub fn GridTable.new(seed: u64 = 0) -> GridTable {
+  claim result.size == 0 and every point: Point { result.get(point) is none }
+
   GridTable {
     size: 0,
     most_touched: 1,
@@ -51,23 +59,30 @@ pub fn GridTable.new(seed: u64 = 0) -> GridTable {
     tiles: Tiles.new(),
     tile_count: 0,
     recent: Recent.new(),
+    index: proof_only(Index.empty()),
   }
 }
 
 // Returns the last record that was stored at a point.
 pub inline fn GridTable.get(self, point: Point) -> Cell? {
+  claim result == unpack(@index.cell_at(@tiles, key_of(point), place_of(point)))
   claim never allocates
 
   key = key_of(point)
   place = place_of(point)
   if @recent.block_of(key) is some(block) { return unpack(@tiles.blocks.get(block, place)) }
 
-  tile = try @chains.get(@home(key), key)
-  unpack(@tiles.get(tile, place))
+  tile = @chains.get(@home(key), key)
+  proof index.a_search_finds_the_tile(@index, @chains, @round, @seed, key, tile)
+  unpack(@tiles.get(try tile, place))
 }
 
 // Stores a record, and returns the one that it replaced.
 pub inline fn GridTable.put(edit self, point: Point, cell: Cell) -> ignorable Cell? {
+  // A lookup now finds this record here, and what it found before everywhere else.
+  claim result == (old self).get(point) and @get(point) == cell
+  claim every other: Point { other == point or @get(other) == (old self).get(other) }
+
   // At most one bucket is split, which is the next in turn, and exactly when the table is too full.
   claim Chains.split.calls.size <= 1
   claim before Chains.split(_, chain, _) { chain == old @round.next_to_split }
@@ -80,23 +95,42 @@ pub inline fn GridTable.put(edit self, point: Point, cell: Cell) -> ignorable Ce
   key = key_of(point)
   place = place_of(point)
   replaced = if @recent.block_of(key) is some(block) {
-    @tiles.put_in_block(block, place, pack(cell))
+    in_block = @tiles.put_in_block(block, place, pack(cell))
+    proof index.a_put_changes_one_cell(@index, old @tiles, @index, @tiles, key, place, pack(cell))
+    in_block
   } else {
     @put_by_hash(key, place, pack(cell))
   }
 
   @size += Int(replaced == blank)
+  proof grid.packing_keeps_a_cell(cell)
+  prove every other: Point {
+    other == point or key_of(other) != key or place_of(other) != place
+  } by {
+    grid.a_key_and_a_place_keep_their_point(point)
+    grid.a_key_and_a_place_keep_their_point(other)
+  }
+
   unpack(replaced)
 }
 
 // Stores a cell whose tile isn't a recent one, and returns the one that it replaced.
 fn GridTable.put_by_hash(edit self, key: Key, place: Place, cell: Packed) -> Packed {
+  proved require cell != blank
+
+  claim result == (old @index).cell_at(old @tiles, key, place)
+    and @index.follows_put(@tiles, old @index, old @tiles, key, place, cell)
+
   home = @home(key)
   search = @chains.search(home, key)
+  proof index.a_search_finds_the_tile(@index, @chains, @round, @seed, key, search.found?.tile)
   is_dense = @size > dense_average * @tile_count
   var tile = copy search.found?.tile else @tiles.add(place, is_dense)
   replaced = @tiles.put(edit tile, place, cell)
   if tile is :block(block) { @recent.remember(key, block) }
+  @index = proof_only(@index.with_tile(key, tile))
+  proof index.a_put_changes_one_cell(old @index, old @tiles, @index, @tiles, key, place, cell)
+  prove @index.matches_recent(@recent)
 
   var touched = search.touched
   if search.found is some(found) {
@@ -106,12 +140,15 @@ fn GridTable.put_by_hash(edit self, key: Key, place: Place, cell: Packed) -> Pac
     @tile_count += 1
   }
 
+  proof index.a_put_changes_one_entry(old @index, old @chains, @chains, @round, @seed, key, tile)
   if @tile_count > max_load * @round.bucket_count() {
+    spec unsplit = @chains
     length = @chains.split(@round.next_to_split, stored => @round.moves(hash(stored, @seed)))
 
     // If the tile went into the chain that's split, then only the new head hasn't been counted.
     touched += if home == @round.next_to_split { 1 } else { length + 1 }
     @round = @round.after_split()
+    proof index.a_split_strands_no_tile(@index, unsplit, old @round, @chains, @round, @seed)
   }
 
   @most_touched = max(@most_touched, touched)

@@ -52,12 +52,19 @@ fn Round.home_after_round(self, hashed: u64) -> Size {
 pub fn Round.after_split(self) -> Round {
   claim result.bucket_count() == @bucket_count() + 1
   claim result.next_to_split == (@next_to_split + 1) % @width
+  claim every hashed: u64 { result.home(hashed) == @home_after_split(hashed) } by {
+    one_more_bit(hashed, @width)
+  }
 
   if @next_to_split + 1 < @width {
     Round { width: @width, next_to_split: @next_to_split + 1 }
   } else {
     Round { width: 2 * @width, next_to_split: 0 }
   }
+}
+
+pub spec fn Round.home_after_split(self, hashed: u64) -> Int {
+  if @home(hashed) == @next_to_split and @moves(hashed) { @bucket_count() } else { @home(hashed) }
 }
 
 // A split strands no entry: the only hashes whose home changes are those that `moves` picks from

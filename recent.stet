@@ -1,7 +1,7 @@
 // Remembers the blocks that were written lately, so that a robot's next cell needs no hashing.
 //
 // A tile keeps its block for good, and a split doesn't move blocks, so an entry never goes stale.
-import ./grid { Key, tile_bits }
+import ./grid { Key, is_corner, tile_bits }
 import ./storage/blocks { Block }
 
 // The tiles of any square of 8 by 8 each have a slot of their own.
@@ -15,6 +15,10 @@ const vacant = Key(1)
 pub type Recent { keys: [Key; slot_count], blocks: [Block; slot_count] }
 
 pub fn Recent.new() -> Recent {
+  claim every key: Key {
+    if is_corner(key) { result.block_of(key) is none }
+  }
+
   Recent { keys: [vacant; slot_count], blocks: [Block(0); slot_count] }
 }
 
@@ -24,6 +28,12 @@ pub inline fn Recent.block_of(self, key: Key) -> Block? {
 }
 
 pub fn Recent.remember(edit self, key: Key, block: Block) {
+  // Another tile may be forgotten, but is never given a different block.
+  claim @block_of(key) == block
+  claim every other: Key {
+    other == key or @block_of(other) is none or @block_of(other) == (old self).block_of(other)
+  }
+
   slot = slot_of(key)
   @keys[slot] = key
   @blocks[slot] = block

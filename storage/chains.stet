@@ -49,6 +49,20 @@ pub spec fn Chains.keeps_all_but(self, before: Chains, chain: Int) -> Bool {
   }
 }
 
+// Whether a split has left an entry in just the half that it was picked for, and as many times as
+// it was in the old chain.
+pub spec fn Chains.has_dealt(
+  self,
+  before: Chains,
+  chain: Int,
+  entry: Entry,
+  is_moved: Bool,
+) -> Bool {
+  had = before.copies(chain, entry)
+  @copies(chain, entry) == (if is_moved { 0 } else { had })
+    and @copies(before.heads.size, entry) == (if is_moved { had } else { 0 })
+}
+
 // Whether a chain holds this tile for a key, or holds none for it if the tile is none.
 pub spec fn Chains.holds(self, chain: Int, key: Key, tile: Tile?) -> Bool {
   if tile is some(found) {
@@ -207,13 +221,7 @@ pub fn Chains.split(edit self, chain: Size, moves: fn(Key) -> Bool) -> Int {
 
   spec added = old @heads.size
 
-  // Each entry ends up in just the half that it's picked for, as many times as it was there.
-  claim every entry: Entry {
-    had = (old self).copies(chain, entry)
-    @copies(chain, entry) == (if moves(entry.key) { 0 } else { had })
-      and @copies(added, entry) == (if moves(entry.key) { had } else { 0 })
-  }
-
+  claim every entry: Entry { @has_dealt(old self, chain, entry, moves(entry.key)) }
   claim @keeps_all_but(old self, chain) and @heads.size == added + 1
   claim result == (old self).length(chain) and @length(chain) + @length(added) <= result + 1
   claim @overflow.keeps_all_but(old @overflow, (old @links)[chain])

@@ -19,6 +19,10 @@ pub spec fn Tiles.has(self, tile: Tile) -> Bool {
   }
 }
 
+pub spec fn Tiles.has_a_cell(self, tile: Tile) -> Bool {
+  any place: Place { @get(tile, place) != blank }
+}
+
 pub spec fn share_memory(a: Tile, b: Tile) -> Bool { a == b and a is not :lone(_, _) }
 
 // Whether a tile is still there, with the cells that it had.
