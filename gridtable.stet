@@ -90,10 +90,17 @@ pub inline fn GridTable.put(edit self, point: Point, cell: Cell) -> ignorable Ce
   claim (@bucket_count() > (old self).bucket_count())
     == (@tile_count > max_load * (old self).bucket_count())
   claim @size == old @size + Int(result is none)
+
+  // Only a tile's first cell counts toward that, so an overwrite never splits a bucket.
+  claim @tile_count == old @tile_count + Int(not (old self).has_cell_in_tile_of(point))
+  claim if (old self).has_cell_in_tile_of(point) { Chains.split never called }
+  claim if result is not none { @bucket_count() == (old self).bucket_count() }
+
   claim @most_touched >= old @most_touched
 
   key = key_of(point)
   place = place_of(point)
+  proof the_index_has_the_tiles_with_cells(self, point)
   replaced = if @recent.block_of(key) is some(block) {
     in_block = @tiles.put_in_block(block, place, pack(cell))
     proof index.a_put_changes_one_cell(@index, old @tiles, @index, @tiles, key, place, pack(cell))
@@ -104,13 +111,7 @@ pub inline fn GridTable.put(edit self, point: Point, cell: Cell) -> ignorable Ce
 
   @size += Int(replaced == blank)
   proof grid.packing_keeps_a_cell(cell)
-  prove every other: Point {
-    other == point or key_of(other) != key or place_of(other) != place
-  } by {
-    grid.a_key_and_a_place_keep_their_point(point)
-    grid.a_key_and_a_place_keep_their_point(other)
-  }
-
+  proof grid.no_other_point_has_its_place(point)
   unpack(replaced)
 }
 
@@ -120,6 +121,11 @@ fn GridTable.put_by_hash(edit self, key: Key, place: Place, cell: Packed) -> Pac
 
   claim result == (old @index).cell_at(old @tiles, key, place)
     and @index.follows_put(@tiles, old @index, old @tiles, key, place, cell)
+  claim @tile_count == old @tile_count + Int((old @index).get(key) is none)
+  claim Chains.split.calls.size <= Int((old @index).get(key) is none)
+  claim before Chains.split(_, chain, _) { chain == old @round.next_to_split }
+  claim @bucket_count()
+    == (old self).bucket_count() + Int(@tile_count > max_load * (old self).bucket_count())
 
   home = @home(key)
   search = @chains.search(home, key)
@@ -200,3 +206,22 @@ pub fn GridTable.survey(self) -> Survey {
 }
 
 fn GridTable.home(self, key: Key) -> Size { @round.home(hash(key, @seed)) }
+
+spec fn GridTable.has_cell_in_tile_of(self, point: Point) -> Bool {
+  opaque
+
+  any other: Point { key_of(other) == key_of(point) and @get(other) is not none }
+}
+
+proof fn the_index_has_the_tiles_with_cells(map: GridTable, point: Point) {
+  claim map.has_cell_in_tile_of(point) == (map.index.get(key_of(point)) is not none)
+
+  unfold map.has_cell_in_tile_of(point)
+  key = key_of(point)
+  prove every place: Place {
+    if map.index.cell_at(map.tiles, key, place) != blank { map.has_cell_in_tile_of(point) }
+  } by {
+    grid.every_place_has_a_point(key, place)
+    prove map.get(point_of(key, place)) is not none
+  }
+}
