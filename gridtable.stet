@@ -9,9 +9,10 @@ import ./grid { Key, Packed, Place, blank, key_of, pack, place_of, point_of, unp
 import ./hashing { Round, hash }
 import ./index { Index }
 import ./recent { Recent }
-import ./storage/bucket { bytes_per_bucket }
+import ./storage/bucket { Bucket, bytes_per_bucket }
 import ./storage/chains { Chains }
 import ./storage/tiles { Tiles }
+import ./storage/touched { a_split_touches_one_more, buckets_touched, storing_touches_one_chain }
 
 pub type Point = grid.Point
 pub type Surface = grid.Surface
@@ -45,6 +46,7 @@ pub type GridTable {
   claim @index.matches_chains(@chains, @round, @seed)
   claim @index.matches_tiles(@tiles)
   claim @index.matches_recent(@recent)
+  claim every chain in 0..@chains.heads.size { @chains.length(chain) <= @most_touched }
 
 // The seed chooses the hash. It changes which tiles share a bucket, and never what a lookup finds.
 pub fn GridTable.new(seed: u64 = 0) -> GridTable {
@@ -66,6 +68,7 @@ pub fn GridTable.new(seed: u64 = 0) -> GridTable {
 // Returns the last record that was stored at a point.
 pub inline fn GridTable.get(self, point: Point) -> Cell? {
   claim result == unpack(@index.cell_at(@tiles, key_of(point), place_of(point)))
+  claim Bucket.find.calls.size <= @most_touched
   claim never allocates
 
   key = key_of(point)
@@ -96,6 +99,9 @@ pub inline fn GridTable.put(edit self, point: Point, cell: Cell) -> ignorable Ce
   claim if (old self).has_cell_in_tile_of(point) { Chains.split never called }
   claim if result is not none { @bucket_count() == (old self).bucket_count() }
 
+  // It leaves the other chains alone, and reports at least the buckets that it has touched.
+  claim @has_touched_only(old self, key_of(point))
+  claim Bucket.find.calls.size <= @most_touched
   claim @most_touched >= old @most_touched
 
   key = key_of(point)
@@ -104,6 +110,7 @@ pub inline fn GridTable.put(edit self, point: Point, cell: Cell) -> ignorable Ce
   replaced = if @recent.block_of(key) is some(block) {
     in_block = @tiles.put_in_block(block, place, pack(cell))
     proof index.a_put_changes_one_cell(@index, old @tiles, @index, @tiles, key, place, pack(cell))
+    proof storing_touches_one_chain(@chains, @chains, (old self).home(key))
     in_block
   } else {
     @put_by_hash(key, place, pack(cell))
@@ -126,6 +133,8 @@ fn GridTable.put_by_hash(edit self, key: Key, place: Place, cell: Packed) -> Pac
   claim before Chains.split(_, chain, _) { chain == old @round.next_to_split }
   claim @bucket_count()
     == (old self).bucket_count() + Int(@tile_count > max_load * (old self).bucket_count())
+  claim @has_touched_only(old self, key)
+  claim Bucket.find.calls.size <= old @most_touched <= @most_touched
 
   home = @home(key)
   search = @chains.search(home, key)
@@ -147,6 +156,7 @@ fn GridTable.put_by_hash(edit self, key: Key, place: Place, cell: Packed) -> Pac
   }
 
   proof index.a_put_changes_one_entry(old @index, old @chains, @chains, @round, @seed, key, tile)
+  proof storing_touches_one_chain(old @chains, @chains, home)
   if @tile_count > max_load * @round.bucket_count() {
     spec unsplit = @chains
     length = @chains.split(@round.next_to_split, stored => @round.moves(hash(stored, @seed)))
@@ -154,6 +164,7 @@ fn GridTable.put_by_hash(edit self, key: Key, place: Place, cell: Packed) -> Pac
     // If the tile went into the chain that's split, then only the new head hasn't been counted.
     touched += if home == @round.next_to_split { 1 } else { length + 1 }
     @round = @round.after_split()
+    proof a_split_touches_one_more(old @chains, unsplit, @chains, home, old @round.next_to_split)
     proof index.a_split_strands_no_tile(@index, unsplit, old @round, @chains, @round, @seed)
   }
 
@@ -206,6 +217,17 @@ pub fn GridTable.survey(self) -> Survey {
 }
 
 fn GridTable.home(self, key: Key) -> Size { @round.home(hash(key, @seed)) }
+
+// Whether a change has kept every chain but a key's own and any that it has split, and
+// `most_touched` covers those two along with every other bucket that's new or different.
+spec fn GridTable.has_touched_only(self, before: GridTable, key: Key) -> Bool {
+  own = before.home(key)
+  split = if @bucket_count() > before.bucket_count() { before.round.next_to_split } else { own }
+  buckets_touched(before.chains, @chains, own, split) <= @most_touched
+    and every chain in 0..before.bucket_count() {
+      chain == own or chain == split or @chains.keeps(before.chains, chain)
+    }
+}
 
 spec fn GridTable.has_cell_in_tile_of(self, point: Point) -> Bool {
   opaque

@@ -10,7 +10,8 @@ pub const slots_per_bucket = 4
 pub type Slot = Int where 0 <= it < slots_per_bucket
 
 // The position of an overflow bucket.
-pub type Link = Int where 0 <= it < (1 << 32) - 1
+pub type Link = Int where 0 <= it < link_count
+pub const link_count = (1 << 32) - 1
 
 type Form = block | line | lone
 type SlotCount = u8 where it <= slots_per_bucket

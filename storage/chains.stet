@@ -185,6 +185,7 @@ pub inline fn Chains.set_tile(edit self, chain: Size, spot: Spot, tile: Tile) {
   }
 
   claim @keeps_all_but(old self, chain) and @links == old @links
+  claim @overflow.keeps_all_but(old @overflow, @links[chain])
 
   if spot.spill is some(link) {
     @overflow.set_tile(link, spot.slot, tile)
@@ -206,6 +207,8 @@ pub inline fn Chains.add(edit self, chain: Size, key: Key, tile: Tile) -> Bool {
 
   claim @length(chain) == (old self).length(chain) + Int(result)
   claim @keeps_all_but(old self, chain) and @heads.size == old @heads.size
+  claim @overflow.keeps_all_but(old @overflow, @links[chain])
+  claim every link in (old @links)[chain] { @links[chain].has(link) }
 
   var links: ProofOnly<List<Link>> = proof_only(@links[chain])
   took_bucket = @overflow.add(edit @heads.at(chain), edit links, key, tile)

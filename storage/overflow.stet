@@ -1,6 +1,6 @@
 // The pool of buckets that chains spill into.
 import ../grid { Key }
-import ./bucket { Bucket, Entry, Link, Slot, slots_per_bucket }
+import ./bucket { Bucket, Entry, Link, Slot, link_count, slots_per_bucket }
 import ./segments { Segments }
 import ./tiles { Tile }
 
@@ -11,6 +11,7 @@ pub type Overflow {
   pub readonly spare: Size,
   pub readonly spares: ProofOnly<List<Link>>,  // in the order that they'll be reused
 }
+  claim @buckets.size <= link_count
   claim @spare == @spares.size and is_trail(@buckets, @first_spare, @spares)
 
 // Whether following the links from `first` passes exactly these buckets, each of them once.
@@ -38,11 +39,13 @@ pub spec fn Overflow.copies(self, links: [Link], entry: Entry) -> Int {
   @at(link).copies(entry) + @copies(links[1..], entry)
 }
 
-// Whether every bucket but these holds what it did, and is spare just if it was.
+// Whether every bucket but these was there before, holds what it did, and is spare just if it was.
 pub spec fn Overflow.keeps_all_but(self, before: Overflow, links: [Link]) -> Bool {
   @buckets.size >= before.buckets.size and every link: Link {
-    if link < before.buckets.size and not links.has(link) {
-      @at(link) == before.at(link) and @spares.has(link) == before.spares.has(link)
+    if link < @buckets.size and not links.has(link) {
+      link < before.buckets.size
+        and @at(link) == before.at(link)
+        and @spares.has(link) == before.spares.has(link)
     }
   }
 }
