@@ -70,6 +70,8 @@ pub inline fn GridTable.get(self, point: Point) -> Cell? {
   claim result == unpack(@index.cell_at(@tiles, key_of(point), place_of(point)))
   claim Bucket.find.calls.size <= @most_touched
   claim never allocates
+  claim never panics
+  claim terminates
 
   key = key_of(point)
   place = place_of(point)
@@ -103,6 +105,7 @@ pub inline fn GridTable.put(edit self, point: Point, cell: Cell) -> ignorable Ce
   claim @has_touched_only(old self, key_of(point))
   claim Bucket.find.calls.size <= @most_touched
   claim @most_touched >= old @most_touched
+  claim terminates
 
   key = key_of(point)
   place = place_of(point)

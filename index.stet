@@ -22,7 +22,7 @@ pub spec fn Index.with_tile(self, key: Key, tile: Tile) -> Index {
 }
 
 pub spec fn Index.cell_at(self, tiles: Tiles, key: Key, place: Place) -> Packed {
-  if @get(key) is some(tile) { tiles.get(tile, place) } else { blank }
+  if @get(key) is some(tile) and tiles.has(tile) { tiles.get(tile, place) } else { blank }
 }
 
 // Each tile is in its home chain exactly once, and the chains hold nothing else.

@@ -239,9 +239,13 @@ pub fn Chains.split(edit self, chain: Size, moves: fn(Key) -> Bool) -> Int {
 }
 
 pub fn Chains.each_bucket<E>(self, chain: Size, visit: fn(Bucket) fails E) fails E {
+  proved require chain < @heads.size
+
   visit(@heads.at(chain))
   var next = @heads.at(chain).next()
   while next is some(link) {
+    invariant if next is some(spill) { @links[chain].has(spill) }
+
     visit(@overflow.at(link))
     next = @overflow.at(link).next()
   }

@@ -101,7 +101,13 @@ pub fn Lines.new() -> Lines {
   Lines { listings: Segments.new(), first_spare: Line(0), spare: 0, spares: proof_only([]) }
 }
 
-pub fn Lines.at(self, line: Line) -> read Listing { @listings.at(u32(line)) }
+pub fn Lines.at(self, line: Line) -> read Listing {
+  proved require u32(line) < @listings.size
+
+  claim never panics
+
+  @listings.at(u32(line))
+}
 
 pub spec fn Lines.is_in_use(self, line: Line) -> Bool {
   u32(line) < @listings.size and not @spares.has(line)
@@ -120,8 +126,8 @@ pub spec fn Lines.keeps_all_but(self, before: Lines, line: Line) -> Bool {
 pub inline fn Lines.put(edit self, line: Line, place: Place, cell: Packed) -> Packed? {
   proved require @is_in_use(line) and cell != blank
 
-  claim @at(line).follows_put((old self).at(line), place, cell, result)
   claim @is_in_use(line) and @keeps_all_but(old self, line)
+  claim @at(line).follows_put((old self).at(line), place, cell, result)
 
   @listings.at(u32(line)).put(place, cell)
 }

@@ -97,7 +97,13 @@ pub fn Overflow.new() -> Overflow {
   Overflow { buckets: Segments.new(), first_spare: none, spare: 0, spares: proof_only([]) }
 }
 
-pub fn Overflow.at(self, link: Link) -> read Bucket { @buckets.at(link) }
+pub fn Overflow.at(self, link: Link) -> read Bucket {
+  proved require link < @buckets.size
+
+  claim never panics
+
+  @buckets.at(link)
+}
 
 pub inline fn Overflow.set_tile(edit self, link: Link, slot: Slot, tile: Tile) {
   proved require link < @buckets.size and not @spares.has(link) and slot < @at(link).size()

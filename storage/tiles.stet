@@ -20,14 +20,16 @@ pub spec fn Tiles.has(self, tile: Tile) -> Bool {
 }
 
 pub spec fn Tiles.has_a_cell(self, tile: Tile) -> Bool {
-  any place: Place { @get(tile, place) != blank }
+  @has(tile) and any place: Place { @get(tile, place) != blank }
 }
 
 pub spec fn share_memory(a: Tile, b: Tile) -> Bool { a == b and a is not :lone(_, _) }
 
 // Whether a tile is still there, with the cells that it had.
 pub spec fn Tiles.keeps(self, before: Tiles, tile: Tile) -> Bool {
-  @has(tile) and every place: Place { @get(tile, place) == before.get(tile, place) }
+  before.has(tile)
+    and @has(tile)
+    and every place: Place { @get(tile, place) == before.get(tile, place) }
 }
 
 // Whether the tile `now` is the tile `was` with one cell stored, and every other is as it was.
@@ -39,7 +41,8 @@ pub spec fn Tiles.follows_put(
   place: Place,
   cell: Packed,
 ) -> Bool {
-  @has(now)
+  before.has(was)
+    and @has(now)
     and (every at: Place {
       @get(now, at) == if at == place { cell } else { before.get(was, at) }
     })
@@ -62,6 +65,10 @@ pub fn Tiles.add(edit self, place: Place, is_dense: Bool) -> Tile {
 }
 
 pub inline fn Tiles.get(self, tile: Tile, place: Place) -> Packed {
+  proved require @has(tile)
+
+  claim never panics
+
   match tile {
     :block(block) => @blocks.get(block, place)
     :line(line) => @lines.at(line).get(place)
@@ -149,7 +156,7 @@ pub fn Tiles.each_place<E>(self, tile: Tile, visit: fn(Place, Packed) fails E) f
   match tile {
     :block(block) => for at in 0..cells_per_tile { visit(u8(at), @blocks.get(block, u8(at))) }
     :line(line) => {
-      listing = @lines.at(line)
+      listing = @lines.listings.at(u32(line))
       for slot, place in listing.places { visit(place, listing.cells[slot]) }
     }
     :lone(place, cell) => visit(place, cell)
