@@ -133,7 +133,7 @@ pub inline fn Lines.put(edit self, line: Line, place: Place, cell: Packed) -> Pa
 }
 
 // Returns an empty line.
-pub fn Lines.add(edit self) -> Line {
+fn Lines.add(edit self) -> Line {
   claim @is_in_use(result) and not (old self).is_in_use(result)
   claim @at(result).cells == [blank; cells_per_line]
   claim @keeps_all_but(old self, result)
@@ -149,6 +149,26 @@ pub fn Lines.add(edit self) -> Line {
   number = u32.of(@listings.size) else panic("a grid table can't number over 256 GB of lines")
   @listings.push(Listing.empty())
   Line(number)
+}
+
+// Returns a new line with two cells. Two calls of `put` would each search the line just after it
+// was written, which makes a sparse map's insertions a third slower.
+pub inline fn Lines.add_pair(edit self, places: [Place; 2], cells: [Packed; 2]) -> Line {
+  proved require places[0] != places[1] and cells[0] != blank and cells[1] != blank
+
+  claim @is_in_use(result) and not (old self).is_in_use(result)
+  claim every at: Place {
+    @at(result).get(at)
+      == if at == places[0] { cells[0] } else if at == places[1] { cells[1] } else { blank }
+  }
+
+  claim @keeps_all_but(old self, result)
+
+  line = @add()
+  edit listing = @listings.at(u32(line))
+  (listing.places[0], listing.cells[0]) = (places[0], cells[0])
+  (listing.places[1], listing.cells[1]) = (places[1], cells[1])
+  line
 }
 
 // Makes a line spare. The last one released is the first to be reused.

@@ -92,10 +92,7 @@ pub fn Tiles.put(edit self, edit tile: Tile, place: Place, cell: Packed) -> Pack
       its_cell
     }
     :lone(its_place, its_cell) => {
-      line = @lines.add()
-      _ = @lines.put(line, its_place, its_cell)
-      _ = @lines.put(line, place, cell)
-      tile = :line(line)
+      tile = :line(@lines.add_pair([its_place, place], [its_cell, cell]))
       blank
     }
     :line(line) => {
