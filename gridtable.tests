@@ -347,6 +347,15 @@ test "a growing table only ever asks for the segments that it goes on to fill" {
     == 64 * (chains.heads.size + chains.overflow.buckets.size + lines) + 1024 * blocks
 }
 
+test "an overwrite asks for no memory, in any form of tile" {
+  var map = GridTable.new()
+  points = points_of_every_form(1000)
+  for point in points { map.put(point, Cell {}) }
+  for point in points {
+    expect sim.bytes_allocated(() => { map.put(point, numbered(1)) }) == 0
+  }
+}
+
 type Shape = square | row | column | diagonal | lattice | far_apart
 
 // These are shapes of tiles, with one cell in each.
