@@ -70,9 +70,6 @@ pub proof fn a_key_and_a_place_keep_their_point(point: Point) {
 pub proof fn no_other_point_has_its_place(point: Point) {
   claim every other: Point {
     other == point or key_of(other) != key_of(point) or place_of(other) != place_of(point)
-  } by {
-    a_key_and_a_place_keep_their_point(point)
-    a_key_and_a_place_keep_their_point(other)
   }
 }
 

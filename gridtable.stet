@@ -241,7 +241,6 @@ spec fn GridTable.has_cell_in_tile_of(self, point: Point) -> Bool {
 proof fn the_index_has_the_tiles_with_cells(map: GridTable, point: Point) {
   claim map.has_cell_in_tile_of(point) == (map.index.get(key_of(point)) is not none)
 
-  unfold map.has_cell_in_tile_of(point)
   key = key_of(point)
   prove every place: Place {
     if map.index.cell_at(map.tiles, key, place) != blank { map.has_cell_in_tile_of(point) }

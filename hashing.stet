@@ -52,9 +52,7 @@ fn Round.home_after_round(self, hashed: u64) -> Size {
 pub fn Round.after_split(self) -> Round {
   claim result.bucket_count() == @bucket_count() + 1
   claim result.next_to_split == (@next_to_split + 1) % @width
-  claim every hashed: u64 { result.home(hashed) == @home_after_split(hashed) } by {
-    one_more_bit(hashed, @width)
-  }
+  claim every hashed: u64 { result.home(hashed) == @home_after_split(hashed) }
 
   if @next_to_split + 1 < @width {
     Round { width: @width, next_to_split: @next_to_split + 1 }
@@ -77,8 +75,6 @@ pub proof fn only_the_split_bucket_moves(round: Round, hashed: u64) {
   } else {
     round.after_split().home(hashed) == round.home(hashed)
   }
-
-  one_more_bit(hashed, round.width)
 }
 
 // Linear hashing's rule: a bucket that has been split in this round uses one more bit of the hash.

@@ -88,7 +88,6 @@ pub proof fn a_search_finds_the_tile(
 
   claim found == index.get(key)
 
-  unfold index.matches_chains(chains, round, seed)
   if index.get(key) is some(tile) { prove chains.copies(home, Entry { key, tile }) == 1 }
 }
 
@@ -143,9 +142,6 @@ pub proof fn a_put_changes_one_entry(
   }
 
   claim index.with_tile(key, tile).matches_chains(after, round, seed)
-
-  unfold index.matches_chains(before, round, seed)
-  unfold index.with_tile(key, tile).matches_chains(after, round, seed)
 }
 
 pub proof fn a_split_strands_no_tile(

@@ -111,7 +111,6 @@ pub inline fn Chains.get(self, chain: Size, key: Key) -> Tile? {
   spec var rest = @links[chain]
   while next is some(link) {
     invariant @is_only_in(chain, key, rest) and next == rest.first()
-    invariant Bucket.find.calls.size + rest.size == @length(chain)
     decreases rest.size
 
     spec rest = rest[1..]

@@ -161,7 +161,6 @@ pub inline fn Overflow.add(
 
   if head.next() is some(second) and @at(second).has_room() {
     @buckets.at(second).push(key, tile)
-    proof same_buckets_have_same_copies(old self, self, links[1..])
     return false
   }
 

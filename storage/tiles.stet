@@ -130,11 +130,11 @@ fn Tiles.move_to_block(edit self, full: Line) -> Block {
   block = @blocks.add()
   listing = @lines.at(full)
   for slot, place in listing.places {
-    invariant @blocks.size == old @blocks.size + 1
     invariant every at: Place {
       @blocks.get(block, at) == if listing.places[..slot].has(at) { listing.get(at) } else { blank }
     }
 
+    // Only the new block is written.
     invariant every other: Block {
       every at: Place {
         if (old @blocks).has(other) { @blocks.get(other, at) == (old @blocks).get(other, at) }

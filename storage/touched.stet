@@ -93,7 +93,6 @@ proof fn only_these_are_touched(
 
   claim buckets_touched(before, after, own, split) <= heads.size + links.size
 
-  unfold buckets_touched(before, after, own, split)
   a_list_bounds_a_count(
     after.heads.size,
     heads,
