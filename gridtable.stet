@@ -5,6 +5,7 @@
 
 pub module
 
+import hint
 import ./grid { Key, Packed, Place, blank, key_of, pack, place_of, point_of, unpack }
 import ./hashing { Round, hash }
 import ./index { Index }
@@ -139,6 +140,9 @@ fn GridTable.put_by_hash(edit self, key: Key, place: Place, cell: Packed) -> Pac
   claim @has_touched_only(old self, key)
   claim Bucket.find.calls.size <= old @most_touched <= @most_touched
 
+  // Inlined, this would make `put` save registers even for a recent block, and take a fifth longer.
+  hint.no_inline()
+
   home = @home(key)
   search = @chains.search(home, key)
   proof index.a_search_finds_the_tile(@index, @chains, @round, @seed, key, search.found?.tile)
@@ -152,7 +156,7 @@ fn GridTable.put_by_hash(edit self, key: Key, place: Place, cell: Packed) -> Pac
 
   var touched = search.touched
   if search.found is some(found) {
-    @chains.set_tile(home, found.spot, tile)
+    if tile != found.tile { @chains.set_tile(home, found.spot, tile) }
   } else {
     touched += Int(@chains.add(home, key, tile))
     @tile_count += 1

@@ -1,6 +1,6 @@
 // Numbered chains of buckets. Which chain a key belongs in is for the caller to say.
 import ../grid { Key }
-import ./bucket { Bucket, Entry, Link, Slot, slots_per_bucket }
+import ./bucket { Bucket, Entry, Link, Slot }
 import ./halves { divide }
 import ./overflow { Overflow, one_bucket_changes_copies, same_buckets_have_same_copies }
 import ./segments { Segments }
