@@ -1,6 +1,7 @@
 # Notes
 
 ## Open questions about the spec
+- **Does rule 4 cover a copy of a table?** The spec doesn't speak of copies. A copy loses the room that its unfinished segments had reserved, so each of those three moves once, when it's first added to. That's under 256 KB each, at any size of table. Avoiding it would mean forbidding copies, or filling each segment when it's made.
 - **Must a bucket hold the records themselves?** The spec asks for linear hashing, with buckets of one cache line, overflow chains and fixed segments, and doesn't say what an entry is. Here it's a tile of 16 by 16 cells, whose records are kept outside the bucket once there are two. So `bucket_count()` grows with tiles, `most_touched` doesn't count a tile's own memory, and `survey().bucket_bytes` does.
 - **What is in a cell record?** The spec only says that it's small. Here it's four bytes: a surface, a level of dirt and a count of visits. The table packs those into one word, with a bit to say that it's in use, so it isn't generic in its record.
 - **Is the steering budget enforced?** The spec says that the table reports its worst operation "for comparison". So the table never refuses a cell to stay within a budget, and the caller does the comparing.

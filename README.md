@@ -81,17 +81,20 @@ bench/shapes.stet has maps of two million cells that a robot wouldn't make. Befo
 
 ## What's proved, and what's tested
 
-These are proved, for calls that return:
-- A `put` splits at most one bucket, the next in turn, and does so exactly when the table's count of tiles is too high. That the count is right is only tested.
-- At every stage of a round, a hash leads to a bucket that exists. A split changes where it leads only for the hashes that are picked to leave the split bucket, and those then lead to the new one.
-- No two points share both a tile and a place in it, and a record that's packed into four bytes comes back the same.
-- Within one bucket, a search finds a tile's key exactly when it's there, and adding an entry, changing one or changing the link leaves the other entries alone.
-- A `get` never allocates.
+These are proved for every table and seed, and for calls that return. The main claims are in gridtable.stet.
+- **Lookups.** A new table has no cells. After a `put`, `get` returns that record at that point, and what it returned before at every other. `put` returns what `get` would have, and `size` goes up just when that's none. This covers splits, each form of tile and each change of form, and the remembered blocks.
+- **Splits.** Each tile is in the chain that its hash leads to, exactly once, and in no other. A split leaves each entry in exactly one half, and uses no overflow bucket but its own chain's. No two tiles share a line or a block, and each overflow bucket is either in one chain or spare.
+- **When it splits.** A `put` splits at most one bucket, the next in turn, and does so exactly when the table has too many tiles. Only a tile's first cell adds to that count, so an overwrite never splits.
+- **Other chains.** After a `put`, every chain but its own and the one that's split has the same buckets, with the same contents. A proof can't see addresses, so that they aren't moved in memory is only tested.
+- **`most_touched`** is at least the length of every chain, and no call searches more buckets than that. After a `put`, it's at least the total of the buckets in its own chain, those in the chain that's split, and any others that are new or different. The proof wouldn't see code that read some other bucket without searching it, or wrote back what was there.
+- **Ending.** A `get` never allocates or panics, and neither it nor a `put` can loop forever.
 
 These are only tested:
-- A lookup returns the last record stored, no split loses or duplicates an entry, a tile keeps its cells as it changes form, and a remembered block is the right one. The table is compared with a plain Map after each split of six rounds, on generated steps and paths, on points chosen to collide, and in a built program on a path of twenty million cells. Another reads back five million cells in each form of tile.
-- `most_touched` is exact, and a `put` leaves other chains alone. The test compares every bucket before and after each insertion.
-- No overflow bucket or line is leaked, and chains stay short for squares, rows and lattices of tiles.
+- `each` visits every cell once, and `survey` counts correctly. The table is compared with a plain Map after each split of six rounds, on generated steps and paths, on points chosen to collide, and in a built program on a path of twenty million cells. Another reads back five million cells in each form of tile.
+- Growth moves nothing. The test watches the heap on each `put` up to 160,000 tiles, and allows only the segments that the table goes on to fill, and their directories. An overwrite asks for no memory. A copy moves each unfinished segment once.
+- A bucket and a line each take 64 bytes of the heap.
+- `most_touched` is no higher than it has to be. The test compares every bucket before and after each insertion.
+- No line is leaked, and chains stay short for squares, rows and lattices of tiles.
 - The vacuum's map matches its house and its path.
 
-Indexes and sums are checked at run time where the compiler can't prove them safe. Stet has no way to declare a layout, so it was checked by hand, on x86-64 Linux, that a bucket and a line each take 64 bytes, and that they and the blocks start on a cache line.
+Outside `get`, indexes and sums are checked at run time where the compiler can't prove them safe. So are the limits on the pools, which no test reaches. Stet can't declare an alignment or show an address, so it was checked by hand, on x86-64 Linux, that buckets, lines and blocks start on a cache line.
