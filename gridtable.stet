@@ -5,7 +5,6 @@
 
 pub module
 
-import hint
 import ./grid { Key, Packed, Place, blank, key_of, pack, place_of, point_of, unpack }
 import ./hashing { Round, hash }
 import ./index { Index }
@@ -139,9 +138,6 @@ fn GridTable.put_by_hash(edit self, key: Key, place: Place, cell: Packed) -> Pac
     == (old self).bucket_count() + Int(@tile_count > max_load * (old self).bucket_count())
   claim @has_touched_only(old self, key)
   claim Bucket.find.calls.size <= old @most_touched <= @most_touched
-
-  // Inlined, this would make `put` save registers even for a recent block, and take a fifth longer.
-  hint.no_inline()
 
   home = @home(key)
   search = @chains.search(home, key)

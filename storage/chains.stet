@@ -218,7 +218,10 @@ pub inline fn Chains.add(edit self, chain: Size, key: Key, tile: Tile) -> Bool {
 
 // Adds a chain at the end, and gives it the entries of an existing one that `moves` picks.
 // Returns the old chain's length. Its buckets and the new head are the only ones touched.
-pub fn Chains.split(edit self, chain: Size, moves: fn(Key) -> Bool) -> Int {
+//
+// Being inline makes its caller too large to be folded into `GridTable.put`, which would then save
+// registers even for a recent block, and take a fifth longer.
+pub inline fn Chains.split(edit self, chain: Size, moves: fn(Key) -> Bool) -> Int {
   proved require chain < @heads.size
 
   spec added = old @heads.size
