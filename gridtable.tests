@@ -380,3 +380,20 @@ test "chains stay short for regular shapes" {
   expect map.size == 64_000
   expect map.survey().chains_by_length.size <= 5 and map.most_touched <= 10
 }
+
+fn most_touched_along(dx: Int, dy: Int, count: Int) -> Int {
+  var map = GridTable.new()
+  for i in 0..count { map.put(at(i * dx, i * dy), Cell {}) }
+  map.most_touched
+}
+
+// A cheap hash can pass at most spacings and fail at a few, so this tries many. Lines through the
+// origin are the hardest, since half of a key may be zero, as the default seed is.
+test "evenly spaced cells stay within a steering budget, at any spacing" {
+  (dx, dy) = each((0, 1), (1, 0), (1, 1), (1, -1))
+  for spacing in 16..=6400 by 16 {
+    expect most_touched_along(spacing * dx, spacing * dy, 256) <= 10
+  }
+
+  expect most_touched_along(105_984 * dx, 105_984 * dy, 2048) <= 10
+}
