@@ -38,7 +38,7 @@ A simulated vacuum explores an endless house, and steers by its own map. It draw
 | Cells | Time | Memory | Longest chain | Worst operation | Slowest step |
 |-|-|-|-|-|-|
 | 5 million | 0.5 s | 47 MB | 3 buckets | 7 buckets | 0.4 ms |
-| 150 million | 15 s | 1.2 GB | 3 buckets | 7 buckets | 0.9 ms |
+| 150 million | 15 s | 1.2 GB | 4 buckets | 8 buckets | 0.9 ms |
 
 ## Speed
 
@@ -94,7 +94,7 @@ These are only tested:
 - Growth moves nothing. The test watches the heap on each `put` up to 160,000 tiles, and allows only the segments that the table goes on to fill, and their directories. An overwrite asks for no memory. A copy moves each unfinished segment once.
 - A bucket and a line each take 64 bytes of the heap.
 - `most_touched` is no higher than it has to be. The test compares every bucket before and after each insertion.
-- No line is leaked, and chains stay short for squares, rows and lattices of tiles.
+- No line is leaked, and chains stay short for squares, rows and lattices of tiles, and for straight runs of cells at 400 spacings.
 - The vacuum's map matches its house and its path.
 
 Outside `get`, indexes and sums are checked at run time where the compiler can't prove them safe. So are the limits on the pools, which no test reaches. Stet can't declare an alignment or show an address, so it was checked by hand, on x86-64 Linux, that buckets, lines and blocks start on a cache line.

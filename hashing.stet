@@ -1,14 +1,10 @@
 // Decides which bucket a key belongs in.
+import splitmix
 import ./grid { Key }
 
-// Scatters the tiles at random. The second multiplication is needed: without it, about one regular
-// spacing of tiles in twenty makes long chains. The rotation brings its best bits to the bottom.
-pub fn hash(key: Key, seed: u64) -> u64 {
-  (fold(u64(key) ^ seed, 0xbf58_476d_1ce4_e5b9) *% 0x94d0_49bb_1331_11eb).rotate_left(32)
-}
-
-// Mixes the two halves of a product, which take one instruction between them.
-fn fold(bits: u64, factor: u64) -> u64 { bits.mul_high(factor) ^ (bits *% factor) }
+// Scatters the tiles at random. Every bit has to be mixed with every other, since a map's keys are
+// regular, and cheaper hashes make long chains at some spacings.
+pub fn hash(key: Key, seed: u64) -> u64 { splitmix.mix(u64(key) ^ seed) }
 
 // A round ends with twice its width in buckets, which has to be a Size. Saying so here spares each
 // lookup two guards.
