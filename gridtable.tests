@@ -130,6 +130,19 @@ test "a very long chain survives being split and overwritten" (seed: u64) {
   expect_same_cells(map, plain)
 }
 
+// The seeds differ in one bit, so that each of the 64 has to reach the hash.
+test "points that collide under one seed are scattered by another" {
+  seed = u64(1) << each(0..64)
+  var crowded = GridTable.new(seed), scattered = GridTable.new()
+  for point in colliding_points(100, seed) {
+    crowded.put(point, Cell {})
+    scattered.put(point, Cell {})
+  }
+
+  expect crowded.survey().chains_by_length.size == 25
+  expect scattered.survey().chains_by_length.size <= 4
+}
+
 test "a map of many segments agrees with a plain Map" {
   var map = GridTable.new(), plain = Map<Point, Cell>(), rng = random.new(1)
   for number in 0..200_000 {
