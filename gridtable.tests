@@ -293,6 +293,7 @@ test "every overflow bucket is either in a chain or spare" (seed: u64) {
     var linked = 0
     for spills, chains in survey.chains_by_length { linked += spills * chains }
     expect survey.overflow_in_use == linked
+    expect survey.overflow_spare == map.chains.overflow.buckets.size - linked
   }
 }
 
