@@ -5,6 +5,7 @@
 - **Must a bucket hold the records themselves?** The spec asks for linear hashing, with buckets of one cache line, overflow chains and fixed segments, and doesn't say what an entry is. Here it's a tile of 16 by 16 cells, whose records are kept outside the bucket once there are two. So `bucket_count()` grows with tiles, `most_touched` doesn't count a tile's own memory, and `survey().bucket_bytes` does.
 - **What is in a cell record?** The spec only says that it's small. Here it's four bytes: a surface, a level of dirt and a count of visits. The table packs those into one word, with a bit to say that it's in use, so it isn't generic in its record.
 - **Is the steering budget enforced?** The spec says that the table reports its worst operation "for comparison". So the table never refuses a cell to stay within a budget, and the caller does the comparing.
+- **Can others choose the points?** The spec has only the robot choose them, so the default seed is 0 and runs repeat. Points chosen to collide under a known seed are stored correctly, but slowly: 30,000 took a second, and one `put` touched 7,502 buckets. If maps come from outside, `new` should require a seed, and the hash should be one that's made to keep it secret.
 - **Can a cell be removed?** The spec speaks only of growth, so it can't. It can be overwritten.
 
 ## Rules that must always hold

@@ -26,7 +26,7 @@ A `Point` is any two i32s. A `Cell` has a `surface` (`:floor`, `:carpet`, `:obst
 | `most_touched` | The most buckets that any one `get` or `put` has read or written. |
 | `size`, `bucket_count()` | The number of cells, and of buckets apart from overflow. |
 | `each(visit)` | Calls `visit(point, cell)` for every cell. It reads the whole table. |
-| `survey()` | Counts chains by length, overflow buckets, and the bytes of buckets and cells together. It reads the whole table. |
+| `survey()` | Counts chains by length, overflow buckets, and the bytes of buckets and cells together, without the unused room in segments. It reads the whole table. |
 
 ## The demo
 
@@ -70,12 +70,12 @@ bench/shapes.stet has maps of two million cells that a robot wouldn't make. Befo
 
 ## How it works
 
-- **A tile** is a square of 16 by 16 cells, and has one entry in the table. A lone cell stays in the entry. Up to twelve are listed in a *line* of 64 bytes, and more get a *block* of 1 KB, with four bytes for each cell. While the map is dense, a new tile starts with a block. A full square takes just over 4 bytes a cell, and a map with thirteen cells in every tile takes 82.
+- **A tile** is a square of 16 by 16 cells, and has one entry in the table. A lone cell stays in the entry. Up to twelve are listed in a *line* of 64 bytes, and more get a *block* of 1 KB, with four bytes for each cell. While the map is dense, a new tile starts with a block. A full square takes just over 4 bytes a cell, and a map with thirteen cells in every tile takes 82 to 87, by the order that it's filled in.
 - **A bucket** is 64 bytes: four entries, a size and a link. The table is too full above two tiles for each bucket. A split moves entries, and never a line or a block.
 - **Recent blocks** are remembered in 64 slots, so most of a robot's operations touch no bucket.
-- **The hash** scatters tiles at random. Chains are short by probability only. Someone who knows the seed can choose points that make one long, and `most_touched` will show it.
+- **The hash** scatters tiles at random. Chains are short by probability only. Someone who knows the seed can choose points that make one long, and `most_touched` will show it. Everyone knows the default, so pass a random seed if others choose the points.
 - **Overflow buckets** come from a pool. A split builds both halves from its own chain's buckets, and those left over are reused before the pool grows. Lines that tiles outgrow are reused too. Each of those pools can reach 256 GB, and the blocks 4 TB, and past that `put` panics.
-- **Segments** hold 4,096 buckets or lines each, and are reserved whole but filled one at a time, so growth moves nothing. Blocks come in segments of 64 KB, which are zeroed whole. Only the directories of segments are ever reallocated. If you copy a table, the copy doesn't keep the reserved space, so each of its three unfinished segments of buckets and lines moves once, when it's first added to. That's under 256 KB each, however large the table is.
+- **Segments** hold 4,096 buckets or lines each, and are reserved whole but filled one at a time, so growth moves nothing. Blocks come in segments of 64 KB, which are zeroed whole, so even a tiny table takes about 70 KB once it has a block. Only the directories of segments are ever reallocated. If you copy a table, the copy doesn't keep the reserved space, so each of its three unfinished segments of buckets and lines moves once, when it's first added to. That's under 256 KB each, however large the table is.
 
 `most_touched` counts buckets and not time. It leaves out the one line or block that holds the cell, or both when a tile outgrows its line, and it doesn't show what it takes to get and zero memory.
 
@@ -94,7 +94,7 @@ These are only tested:
 - Growth moves nothing. The test watches the heap on each `put` up to 160,000 tiles, and allows only the segments that the table goes on to fill, and their directories. An overwrite asks for no memory. A copy moves each unfinished segment once.
 - A bucket and a line each take 64 bytes of the heap.
 - `most_touched` is no higher than it has to be. The test compares every bucket before and after each insertion.
-- No line is leaked, and chains stay short for squares, rows and lattices of tiles, and for straight runs of cells at 400 spacings.
+- No line is leaked, and chains stay short for squares, rows and lattices of tiles, and for straight runs of cells at 400 spacings. Points that collide under one seed are scattered by another.
 - The vacuum's map matches its house and its path.
 
-Outside `get`, indexes and sums are checked at run time where the compiler can't prove them safe. So are the limits on the pools, which no test reaches. Stet can't declare an alignment or show an address, so it was checked by hand, on x86-64 Linux, that buckets, lines and blocks start on a cache line.
+Only `get` is proved never to panic. Elsewhere, indexes and sums are checked at run time where the compiler can't prove them safe. So are the limits on the pools, which no test reaches. Stet can't declare an alignment or show an address, so it was checked by hand, on x86-64 Linux, that buckets, lines and blocks start on a cache line.
