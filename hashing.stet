@@ -73,6 +73,21 @@ pub proof fn only_the_split_bucket_moves(round: Round, hashed: u64) {
   }
 }
 
+// Where a hash comes in a walk. A chain's hashes share their low bits, so with the bits reversed
+// they're one unbroken range of ranks, and a split only cuts such a range in two.
+pub fn rank_of(hashed: u64) -> u64 { hashed.reverse_bits() }
+
+// A chain, and the last of its ranks.
+pub data Span { chain: Size, last_rank: u64 }
+
+// Returns the span that a rank is in.
+pub fn Round.span_of(self, rank: u64) -> Span {
+  chain = @home(rank.reverse_bits())
+  is_split = chain < @next_to_split or chain >= @width
+  shared_bits = u64(if is_split { 2 * @width } else { @width }) - 1
+  Span { chain, last_rank: rank | ~shared_bits.reverse_bits() }
+}
+
 // Linear hashing's rule: a bucket that has been split in this round uses one more bit of the hash.
 spec fn textbook_home(hashed: Int, width: Int, next_to_split: Int) -> Int {
   if hashed % width < next_to_split { hashed % (2 * width) } else { hashed % width }

@@ -27,7 +27,7 @@ pub type Bucket {
   slots_in_use: SlotCount,
 }
 
-pub spec data Entry { key: Key, tile: Tile }
+pub data Entry { key: Key, tile: Tile }
 
 // How many of the slots below `end` hold an entry. Claims count copies, so that one equation rules
 // out both losing an entry and doubling it.
@@ -107,6 +107,10 @@ pub inline fn Bucket.tile(self, slot: Slot) -> Tile {
     :line => :line(Line(@words[slot]))
     :lone => :lone(@places[slot], Packed(@words[slot]))
   }
+}
+
+pub fn Bucket.list_entries(self, edit entries: List<Entry>) {
+  for slot in 0..@size() { entries.push(Entry { key: @keys[slot], tile: @tile(slot) }) }
 }
 
 pub fn Bucket.set_tile(edit self, slot: Slot, tile: Tile) {

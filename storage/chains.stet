@@ -253,6 +253,28 @@ pub fn Chains.each_bucket<E>(self, chain: Size, visit: fn(Bucket) fails E) fails
   }
 }
 
+// A chain's entries, or none if it has more buckets than could be read.
+pub data Reading { entries: List<Entry>?, buckets_read: Int }
+
+// Reads each of a chain's buckets once. Its length isn't known until then, so this may give up.
+pub fn Chains.read(self, chain: Size, max_buckets: Int?) -> Reading {
+  proved require chain < @heads.size
+
+  var entries = List<Entry>(), buckets_read = 1
+  @heads.at(chain).list_entries(edit entries)
+  var next = @heads.at(chain).next()
+  while next is some(link) {
+    if buckets_read == max_buckets { return Reading { entries: none, buckets_read } }
+
+    spill = @overflow.at(link)
+    spill.list_entries(edit entries)
+    buckets_read += 1
+    next = spill.next()
+  }
+
+  Reading { entries, buckets_read }
+}
+
 // A change to one chain's overflow buckets, and to spare ones, leaves the other chains whole.
 proof fn other_chains_are_kept(before: Chains, overflow: Overflow, chain: Size, changed: [Link]) {
   require chain < before.heads.size, overflow.keeps_all_but(before.overflow, changed)

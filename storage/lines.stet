@@ -1,5 +1,5 @@
 // The cells of tiles that have only a few. A line is one cache line, and lists them in no order.
-import ../grid { Packed, Place, blank }
+import ../grid { Packed, Place, blank, cells_per_tile }
 import ./segments { Segments }
 
 pub const bytes_per_line = 64
@@ -50,6 +50,16 @@ pub fn Listing.get(self, place: Place) -> Packed {
   claim result == blank or @places.has(place)
 
   if @slot_for(place) is some(slot) { @cells[slot] } else { blank }
+}
+
+// Returns the lowest place, at or after `from`, that has a cell.
+pub fn Listing.next_place(self, from: Size) -> Place? {
+  var lowest = cells_per_tile
+  for slot, place in @places {
+    if place >= from and @cells[slot] != blank { lowest = min(lowest, place) }
+  }
+
+  Place.of(lowest)
 }
 
 // Stores a cell, and returns the one that it replaced, or none if there was no room for it.

@@ -160,6 +160,23 @@ pub fn Tiles.each_place<E>(self, tile: Tile, visit: fn(Place, Packed) fails E) f
   }
 }
 
+// Returns the first place, at or after `from`, where a tile has a cell.
+pub fn Tiles.next_place(self, tile: Tile, from: Size) -> Place? {
+  proved require @has(tile)
+
+  match tile {
+    :block(block) => {
+      for at in from..cells_per_tile {
+        if @blocks.get(block, u8(at)) != blank { return u8(at) }
+      }
+
+      none
+    }
+    :line(line) => @lines.at(line).next_place(from)
+    :lone(place, cell) => if place >= from and cell != blank { place } else { none }
+  }
+}
+
 pub fn Tiles.bytes(self) -> Int {
   bytes_per_block * @blocks.size + bytes_per_line * @lines.listings.size
 }

@@ -21,3 +21,15 @@ test "a tile that outgrows its line leaves it to the next tile" {
 
   expect tiles.bytes() == 3 * 1024 + 64
 }
+
+test "a tile of any form gives its places in order, from any place" (first: u8) {
+  var tiles = Tiles.new()
+  var tile = tiles.add(first, false), places = List<Place>()
+  for count in 0..14 {
+    places.push(first +% u8(count) *% 37)
+    _ = tiles.put(edit tile, places[count], Packed(1))
+    for from in 0..=cells_per_tile {
+      expect tiles.next_place(tile, from) == places.filter(place => place >= from).min()
+    }
+  }
+}
