@@ -8,6 +8,9 @@ pub type Surface = floor | carpet | obstacle | drop
 // What's known about a cell. It has to fit in a Packed.
 pub data Cell { surface: Surface = :floor, dirt: u8 = 0, visits: u16 = 0 }
 
+// A record, and the point that it's stored at.
+pub data Located { point: Point, cell: Cell }
+
 // A `Cell?` in four bytes, where the language's own takes six. Memory that's zeroed holds no cells.
 pub type Packed = distinct u32
 

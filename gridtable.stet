@@ -5,11 +5,13 @@
 
 pub module
 
+part walk
+
 import ./grid { Key, Packed, Place, blank, key_of, pack, place_of, point_of, unpack }
-import ./hashing { Round, hash }
+import ./hashing { Round, hash, rank_of }
 import ./index { Index }
 import ./recent { Recent }
-import ./storage/bucket { Bucket, bytes_per_bucket }
+import ./storage/bucket { Bucket, Entry, bytes_per_bucket }
 import ./storage/chains { Chains }
 import ./storage/tiles { Tiles }
 import ./storage/touched { a_split_touches_one_more, buckets_touched, storing_touches_one_chain }
@@ -17,6 +19,7 @@ import ./storage/touched { a_split_touches_one_more, buckets_touched, storing_to
 pub type Point = grid.Point
 pub type Surface = grid.Surface
 pub type Cell = grid.Cell
+pub type Located = grid.Located
 
 // The table is too full when it has more tiles than this for each bucket, not counting overflow
 // buckets. A bucket holds four, but the last to be split in a round get twice the average.
