@@ -11,6 +11,7 @@ import ./grid { Key, Packed, Place, blank, key_of, pack, place_of, point_of, unp
 import ./hashing { Round, hash, rank_of }
 import ./index { Index }
 import ./recent { Recent }
+import ./saving
 import ./storage/bucket { Bucket, Entry, bytes_per_bucket }
 import ./storage/chains { Chains }
 import ./storage/tiles { Tiles }
@@ -20,6 +21,8 @@ pub type Point = grid.Point
 pub type Surface = grid.Surface
 pub type Cell = grid.Cell
 pub type Located = grid.Located
+pub type Save = saving.Save
+pub type SaveStep = saving.SaveStep
 
 // The table is too full when it has more tiles than this for each bucket, not counting overflow
 // buckets. A bucket holds four, but the last to be split in a round get twice the average.

@@ -1,0 +1,43 @@
+// Maps and saves that the tests of saving and loading share.
+import codec
+import ./gridtable { Cell, GridTable, Point, Save, Surface }
+
+pub fn at(x: Int, y: Int) -> Point { Point { x: i32(x), y: i32(y) } }
+
+// Returns a table with a record of its own at each point.
+pub fn map_of(points: [Point], seed: u64 = 0) -> GridTable {
+  var map = GridTable.new(seed)
+  for i, point in points {
+    map.put(point, Cell { surface: Surface.all[i % 4], dirt: u8.wrap(i / 4), visits: u16.wrap(i) })
+  }
+
+  map
+}
+
+pub fn square(low: Int, side: Int) -> List<Point> {
+  List.filled_by(side * side, i => at(low + i % side, low + i / side))
+}
+
+pub fn save_of(map: GridTable, max_cells: Int = 256, max_buckets: Int = 4) -> List<u8> {
+  var save = Save.new(map), bytes = List<u8>()
+  loop {
+    step = save.step(map, max_cells, max_buckets)
+    bytes.extend(step.bytes)
+    if step.is_finished { return bytes }
+  }
+}
+
+// Its first run goes on from the end of one row of a tile to the start of the next.
+pub fn sample_map() -> GridTable {
+  var map = GridTable.new()
+  map.put(at(-1, 16), Cell { surface: :carpet, dirt: 80, visits: 258 })
+  map.put(at(-16, 17), Cell { surface: :drop, dirt: 255, visits: 65_535 })
+  map.put(at(-14, 17), Cell {})
+  map
+}
+
+// That map's save, worked out from README.md with another language's CRC-32.
+pub fn sample_save() -> List<u8> {
+  runs = "0200ffffffff10000000" + "01500201" + "03ffffff" + "0100f2ffffff11000000" + "00000000"
+  concat(["GRIDSAVE", codec.from_hex("01" + runs + "0000" + "3a3d9101") else panic("it's hex")])
+}

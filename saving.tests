@@ -1,0 +1,47 @@
+import ./gridtable { Cell }
+import ./samples { at, map_of, sample_map, sample_save, save_of, square }
+
+test "a save has the bytes that the format gives" { expect save_of(sample_map()) == sample_save() }
+
+test "an empty table's save takes one step, and later steps yield nothing" {
+  var map = GridTable.new()
+  var save = Save.new(map)
+  first = save.step(map, 1, 1)
+  expect first.is_finished and first.cell_count == 0 and first.bytes.size == 15
+
+  map.put(at(0, 0), Cell {})
+  expect save.step(map, 1, 1)
+    == SaveStep { bytes: [], cell_count: 0, buckets_read: 0, is_finished: true }
+}
+
+test "a save's steps are a walk's" (seed: u64) {
+  (max_cells, max_buckets) = each((1, 1), (7, 2), (256, 4))
+  var map = map_of(square(-9, 20), seed), is_finished = false, turn = 0
+  var save = Save.new(map), walk = map.walk()
+  while not is_finished {
+    saved = save.step(map, max_cells, max_buckets)
+    walked = walk.step(map, max_cells, max_buckets)
+    expect saved.cell_count == walked.cells.size and saved.buckets_read == walked.buckets_read
+    expect saved.is_finished == walked.is_finished
+    is_finished = saved.is_finished
+    turn += 1
+    map.put(at(16 * turn, 99), Cell {})
+  }
+}
+
+test "no map takes over 16 bytes a cell, at any limit" {
+  gap = each(1, 2, 7, 17)
+  map = map_of(List.filled_by(900, i => at(i % 30 * gap, i / 30 * gap)))
+  expect save_of(map, each(1, 2, 256)).size <= 14 * map.size + 15
+}
+
+test "a full square takes under 5 bytes a cell, even if it cuts across tiles" {
+  map = map_of(square(each(0, -7), 200))
+  expect save_of(map).size <= 5 * map.size
+}
+
+test "a step that's given the wrong table leaves the save as it was" {
+  var save = Save.new(sample_map())
+  expect save.step(GridTable.new(1), 9, 9) fails WrongTable {}
+  expect save.step(sample_map(), 9, 9).bytes == sample_save()
+}
