@@ -10,7 +10,9 @@ part walk
 import ./grid { Key, Packed, Place, blank, key_of, pack, place_of, point_of, unpack }
 import ./hashing { Round, hash, rank_of }
 import ./index { Index }
+import ./loading
 import ./recent { Recent }
+import ./save_format
 import ./saving
 import ./storage/bucket { Bucket, Entry, bytes_per_bucket }
 import ./storage/chains { Chains }
@@ -23,6 +25,8 @@ pub type Cell = grid.Cell
 pub type Located = grid.Located
 pub type Save = saving.Save
 pub type SaveStep = saving.SaveStep
+pub type Loader = loading.Loader
+pub type LoadError = save_format.LoadError
 
 // The table is too full when it has more tiles than this for each bucket, not counting overflow
 // buckets. A bucket holds four, but the last to be split in a round get twice the average.

@@ -1,0 +1,182 @@
+import crc
+import sim
+import ./gridtable { Cell, Point, Save }
+import ./samples { at, map_of, sample_map, sample_save, save_of, square }
+
+fn load(bytes: [u8], seed: u64 = 0, piece_size: Int = 4096) -> GridTable {
+  var loader = Loader.new(seed)
+  for piece in bytes.chunks(piece_size) { loader.add(piece) }
+  loader.finish()
+}
+
+fn cells_of(map: GridTable) -> Map<Point, Cell> {
+  var cells = Map<Point, Cell>()
+  map.each((point, cell) => { cells[point] = cell })
+  expect cells.size == map.size
+  cells
+}
+
+test "a save that was written from the format's description loads" {
+  expect cells_of(load(sample_save())) == cells_of(sample_map())
+}
+
+test "an empty table loads, and no bytes at all are refused" {
+  expect load(save_of(GridTable.new())).size == 0
+  expect load([]) fails :cut_short
+}
+
+test "the corners of the grid load under another seed, a byte at a time" {
+  var map = GridTable.new(1)
+  for x in [-2_147_483_648, 2_147_483_647] {
+    for y in [-2_147_483_648, 2_147_483_647] {
+      map.put(at(x, y), Cell { surface: :drop, dirt: 255, visits: 65_535 })
+    }
+  }
+
+  for point in [at(0, 0), at(-1, -1)] { map.put(point, Cell {}) }
+  bytes = save_of(map)
+  loaded = load(bytes, seed: 2, piece_size: 1)
+  expect bytes.size <= 160 and loaded.size == 6 and loaded.get(at(0, -1)) is none
+  map.each((point, cell) => expect loaded.get(point) == cell)
+}
+
+type Small = Int where 1 <= it <= 300
+data Row { y: i8, x: i8, length: u8, cell: Cell }
+
+test "any map loads as it was saved" (
+  rows: List<Row>,
+  strays: List<(Point, Cell)>,
+  seeds: (u64, u64),
+  limits: (Small, Small),
+  piece_size: Small,
+) {
+  var map = GridTable.new(seeds.0)
+  for (point, cell) in strays { map.put(point, cell) }
+  for row in rows {
+    for i in 0..Int(row.length) { map.put(at(i + row.x, row.y), row.cell) }
+  }
+
+  expect cells_of(load(save_of(map, limits.0, limits.1), seeds.1, piece_size)) == cells_of(map)
+}
+
+test "a walk and a save take turns while the map grows" {
+  points = square(-50, 100)
+  var map = map_of(points), walked = Map<Point, Int>(), bytes = List<u8>()
+  var walk = map.walk(), save = Save.new(map), saved = 0, turn = 0
+  loop {
+    walk_step = walk.step(map, 7, 4)
+    for located in walk_step.cells { walked.increment(located.point) }
+    save_step = save.step(map, 100, 4)
+    bytes.extend(save_step.bytes)
+    saved += save_step.cell_count
+    turn += 1
+    map.put(at(1000 + 16 * turn, 1000), Cell {})
+    if walk_step.is_finished and save_step.is_finished { break }
+  }
+
+  loaded = load(bytes)
+  expect loaded.size == saved
+  expect points.all(point => walked.get(point) == 1 and loaded.get(point) == map.get(point))
+}
+
+test "a save has each record as it was at its own step" {
+  var map = map_of(square(0, 40)), bytes = List<u8>(), expected = Map<Point, Cell>()
+  var walk = map.walk(), save = Save.new(map)
+  for turn in 0..50 {
+    for located in walk.step(map, 50, 4).cells { expected[located.point] = located.cell }
+    bytes.extend(save.step(map, 50, 4).bytes)
+    for point in square(0, 40) { map.put(point, Cell { dirt: u8(turn) }) }
+  }
+
+  expect cells_of(load(bytes)) == expected
+}
+
+test "a table that's loaded under its old seed is within a steering budget, and goes on growing" {
+  points = List.filled_by(20_000, i => at(16 * i, 0))
+  var loaded = load(save_of(map_of(points)))
+  expect loaded.most_touched <= 10 and loaded.bucket_count() == 10_000
+
+  for point in points { loaded.put(at(point.x, 16), Cell {}) }
+  expect loaded.size == 40_000 and loaded.most_touched <= 10
+}
+
+test "the loader's seed is the new table's" {
+  var walk = GridTable.new(7).walk()
+  expect walk.step(load(sample_save(), seed: 7), 1, 1) succeeds
+}
+
+fn slanted_save() -> List<u8> { save_of(map_of(List.filled_by(300, i => at(3 * i, i)))) }
+
+test "every shorter beginning of a save is refused, and so is one more byte" {
+  bytes = slanted_save()
+  for size in 0..bytes.size { expect load(bytes[..size]) fails :cut_short }
+  for byte in 0..256 { expect load(bytes + [u8(byte)]) fails :damaged }
+  expect load(bytes + bytes) fails :damaged
+}
+
+test "a save with any one bit flipped is refused" {
+  set_time_limit(120s)
+  var bytes = slanted_save()
+  bit = u8(1) << each(0..8)
+  for offset in 0..bytes.size {
+    bytes[offset] ^= bit
+    expect load(bytes) fails _
+    bytes[offset] ^= bit
+  }
+}
+
+test "a save with any one byte changed is refused, and a wrong header says how" {
+  for offset, byte in sample_save() {
+    var bytes = sample_save()
+    for change in 1..256 {
+      bytes[offset] = byte ^ u8(change)
+      match offset {
+        0..=7 => expect load(bytes) fails :not_a_save
+        8 => expect load(bytes) fails :unknown_version
+        else => expect load(bytes) fails :damaged | :cut_short
+      }
+    }
+  }
+}
+
+test "a wrong header is refused at once, and for good" {
+  var loader = Loader.new(0)
+  expect loader.add("X") fails :not_a_save
+  expect loader.add(sample_save()) fails :not_a_save
+  expect loader.finish() fails :not_a_save
+}
+
+// Returns a run whose records all have one surface.
+fn forged_run(x: Int, y: Int, count: Int, surface: u8 = 0) -> List<u8> {
+  var bytes = concat([u16(count).le_bytes(), u32.wrap(x).le_bytes(), u32.wrap(y).le_bytes()])
+  for _ in 0..count { bytes.extend([surface, 0, 0, 0]) }
+  bytes
+}
+
+// Gives any bytes a header and a true checksum, as someone who means harm could.
+fn sealed(runs: [u8]) -> List<u8> {
+  bytes = concat(["GRIDSAVE", [1], runs, [0, 0]])
+  concat([bytes, crc.crc32(0, bytes).le_bytes()])
+}
+
+test "a true checksum doesn't excuse a cell given twice, a bad surface or a run past its tile" {
+  apart = forged_run(0, 0, 5) + forged_run(99, 0, 1)
+  expect load(sealed(apart + forged_run(5, 0, 251, 3))).size == 257
+  expect load(sealed(apart + forged_run(4, 0, 1))) fails :damaged
+  expect load(sealed(apart + forged_run(4, 0, 1, 1))) fails :damaged
+  expect load(sealed(apart + forged_run(5, 0, 252))) fails :damaged
+  expect load(sealed(forged_run(0, 0, 1, each(4, 255)))) fails :damaged
+}
+
+test "no runs crash the loader" (runs: List<(i32, i32, u8)>, noise: List<u8>) {
+  bytes = sealed(runs.flat_map(((x, y, count)) => forged_run(x, y, count)) + noise)
+  size = load(bytes).size catch _ { return }
+  expect 4 * size < bytes.size
+}
+
+// Thirteen cells are the fewest that need a block, and the table's first segments take 832 KB.
+test "a loader's memory is in proportion to its input" {
+  cells_in_tile = each(1, 2, 13, 25, 256)
+  bytes = sealed(List.filled_by(1500, i => i).flat_map(i => forged_run(16 * i, 0, cells_in_tile)))
+  expect sim.bytes_allocated(() => { _ = load(bytes) }) <= 24 * bytes.size + 900_000
+}
