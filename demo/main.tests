@@ -1,4 +1,4 @@
-import server/scenarios { run_command }
+import server/scenarios { check_all_or_nothing, read_file_bytes, run_command, write_file }
 
 test "the demo compares the worst operation with the budget" with scenarios {
   scenarios.run(main, autostart: false, () => {
@@ -10,5 +10,79 @@ test "the demo compares the worst operation with the budget" with scenarios {
 
     exact = run_command("--cells 0 --budget 1")
     expect exact.exit_code == 0 and exact.stdout.contains("1 bucket, within the budget of 1")
+  })
+}
+
+// Returns the numbers on the report's line that has this label.
+fn numbers_after(label: Str, report: Str) -> List<Int> {
+  line = report.lines().first_where(line => line.starts_with(label)) else panic("no {label}")
+  line.replace(",", "").words().filter_map(word => word.to_int())
+}
+
+fn drawing(report: Str) -> Str { report.cut_text("D dock").0 }
+
+test "the demo loads the cells that it saved, unless the file is cut short" with scenarios {
+  set_time_limit(120s)
+  scenarios.run(main, autostart: false, () => {
+    saving = run_command("--cells 100000 --save map")
+    bytes = read_file_bytes("map") else panic("nothing was saved")
+    saved = numbers_after("cells saved:", saving.stdout)
+    expect saving.exit_code == 0 and saved[0] >= 100_000 and saved[1] == bytes.size
+
+    loading = run_command("--load map")
+    expect loading.exit_code == 0 and numbers_after("cells loaded:", loading.stdout) == [saved[0]]
+    expect drawing(loading.stdout) == drawing(saving.stdout)
+    expect run_command("--load map --budget 1").exit_code == 1
+
+    write_file("map", bytes[..bytes.size - 1])
+    cut = run_command("--load map")
+    expect cut.exit_code == 2 and cut.stdout == "" and cut.stderr.contains("cut short")
+  })
+}
+
+test "the vacuum makes one decision for each step of its save, and reports them" with scenarios {
+  house = House { seed: 1 }
+  var vacuum = Vacuum.at_dock(house), steps = 0, bytes = List<u8>()
+  while vacuum.map.size < 5000 {
+    vacuum.step(house)
+    steps += 1
+  }
+
+  var save = Save.new(vacuum.map), is_finished = false
+  while not is_finished {
+    step = save.step(vacuum.map, 256, 4)
+    bytes.extend(step.bytes)
+    is_finished = step.is_finished
+    vacuum.step(house)
+    steps += 1
+  }
+
+  scenarios.run(main, autostart: false, () => {
+    report = run_command("--cells 5000 --save map").stdout
+    expect numbers_after("cells recorded:", report) == [vacuum.map.size, steps]
+    expect read_file_bytes("map") == bytes
+  })
+}
+
+test "the demo says why it can't save or load, and draws nothing" with scenarios {
+  (command, reason) = each(
+    ("--load missing", "no such file"),
+    ("--load notes", "isn't a save"),
+    ("--cells 9 --save missing/map", "can't save"),
+    ("--save notes --load notes", "together"),
+  )
+
+  scenarios.run(main, autostart: false, () => {
+    write_file("notes", "buy milk")
+    refused = run_command(command)
+    expect refused.exit_code == 2 and refused.stdout == "" and refused.stderr.contains(reason)
+    expect read_file_bytes("notes") == concat(["buy milk"])
+  })
+}
+
+test "an earlier save stays whole until the new one is complete" with scenarios {
+  scenarios.run(main, autostart: false, () => {
+    expect run_command("--cells 100 --save map").exit_code == 0
+    check_all_or_nothing("--cells 600 --save map", reads: ["--load map"])
   })
 }
