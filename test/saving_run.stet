@@ -1,0 +1,47 @@
+// Saves maps of millions of cells while they grow, loads them again, and compares every record.
+import gridtable { Cell, GridTable, Loader, Point, Save }
+
+const side = 2048
+
+data Wrong { what: Text }
+
+fn check(holds: Bool, what: Str) {
+  if not holds { fail Wrong { what } }
+}
+
+// The square's cells are `gap` apart. If `grows`, a new tile is stored after each step.
+fn save_and_load(gap: Int, grows: Bool, max_bytes_per_cell: Int) {
+  var map = GridTable.new()
+  for number in 0..side * side {
+    point = Point { x: i32(number % side * gap), y: i32(number / side * gap) }
+    map.put(point, Cell { dirt: u8(number >> 16), visits: u16.wrap(number) })
+  }
+
+  // The seed is the old one, which is the hardest on a loader.
+  var save = Save.new(map), loader = Loader.new(0), cells = 0, bytes = 0, steps = 0
+  loop {
+    step = save.step(map, 256, 4)
+    check(step.cell_count <= 256 and step.buckets_read <= max(4, map.most_touched), "the limits")
+    loader.add(step.bytes)
+    cells += step.cell_count
+    bytes += step.bytes.size
+    steps += 1
+    if step.is_finished { break }
+    if grows { map.put(Point { x: i32(16 * steps), y: -1 }, Cell {}) }
+  }
+
+  check(bytes <= max_bytes_per_cell * cells, "the size of the save")
+  loaded = loader.finish()
+  check(loaded.size == cells and (grows or cells == side * side), "the number of cells")
+  check(loaded.most_touched <= 12, "the loaded table's worst operation")
+  loaded.each((point, cell) => check(map.get(point) == cell, "a loaded cell"))
+  map.each((point, cell) => check(point.y < 0 or loaded.get(point) == cell, "a saved cell"))
+}
+
+// These put the cells in blocks, in lines, and each in a bucket's entry of its own.
+fn main() {
+  save_and_load(gap: 1, grows: false, max_bytes_per_cell: 5)
+  save_and_load(gap: 1, grows: true, max_bytes_per_cell: 5)
+  save_and_load(gap: 7, grows: true, max_bytes_per_cell: 16)
+  save_and_load(gap: 17, grows: true, max_bytes_per_cell: 16)
+}
