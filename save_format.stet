@@ -19,7 +19,7 @@ const checksum_bytes = 4
 pub type LoadError = not_a_save | unknown_version | cut_short | damaged
 
 LoadError is Shown {
-  fn text(self) -> Text {
+  fn text(self) -> LogLine {
     match self {
       :not_a_save => "it isn't a save"
       :unknown_version => "the save has an unknown version"

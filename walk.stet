@@ -20,7 +20,7 @@ pub data WalkStep { cells: List<Located>, buckets_read: Int, is_finished: Bool }
 pub data WrongTable {}
 
 WrongTable is Shown {
-  fn text(self) -> Text { "this isn't the table that the walk began on" }
+  fn text(self) -> LogLine { "this isn't the table that the walk began on" }
 }
 
 // Begins a walk. The table keeps no record of it, so it can simply be dropped.
