@@ -5,16 +5,16 @@
 
 pub module
 
-part walk
+part walk, proofs/walk
 
-import ./grid { Key, Packed, Place, blank, key_of, pack, place_of, point_of, unpack }
-import ./hashing { Round, hash, rank_of }
+import ./grid { Key, Packed, Place, blank, is_corner, key_of, pack, place_of, point_of, unpack }
+import ./hashing { Round, Span, hash, rank_of }
 import ./index { Index }
 import ./loading
 import ./recent { Recent }
 import ./save_format
 import ./saving
-import ./storage/bucket { Bucket, Entry, bytes_per_bucket }
+import ./storage/bucket { Bucket, Entry, bytes_per_bucket, copies_in }
 import ./storage/chains { Chains }
 import ./storage/tiles { Tiles }
 import ./storage/touched { a_split_touches_one_more, buckets_touched, storing_touches_one_chain }
@@ -56,6 +56,7 @@ pub type GridTable {
   claim @index.matches_chains(@chains, @round, @seed)
   claim @index.matches_tiles(@tiles)
   claim @index.matches_recent(@recent)
+  claim @index.has_only_corners()
   claim every chain in 0..@chains.heads.size { @chains.length(chain) <= @most_touched }
 
 // The seed chooses the hash. It changes which tiles share a bucket, and never what a lookup finds.
@@ -117,6 +118,9 @@ pub inline fn GridTable.put(edit self, point: Point, cell: Cell) -> ignorable Ce
   claim @most_touched >= old @most_touched
   claim terminates
 
+  // So a walk that began before it can go on.
+  claim @seed == old @seed
+
   key = key_of(point)
   place = place_of(point)
   proof the_index_has_the_tiles_with_cells(self, point)
@@ -137,7 +141,7 @@ pub inline fn GridTable.put(edit self, point: Point, cell: Cell) -> ignorable Ce
 
 // Stores a cell whose tile isn't a recent one, and returns the one that it replaced.
 fn GridTable.put_by_hash(edit self, key: Key, place: Place, cell: Packed) -> Packed {
-  proved require cell != blank
+  proved require cell != blank and is_corner(key)
 
   claim result == (old @index).cell_at(old @tiles, key, place)
     and @index.follows_put(@tiles, old @index, old @tiles, key, place, cell)

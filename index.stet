@@ -48,6 +48,11 @@ pub spec fn Index.matches_tiles(self, tiles: Tiles) -> Bool {
   }
 }
 
+// So each of a tile's places is a point's.
+pub spec fn Index.has_only_corners(self) -> Bool {
+  every key: Key { @get(key) is none or is_corner(key) }
+}
+
 // A block that's remembered for a tile is that tile's own.
 pub spec fn Index.matches_recent(self, recent: Recent) -> Bool {
   every key: Key {

@@ -24,55 +24,156 @@ WrongTable is Shown {
 }
 
 // Begins a walk. The table keeps no record of it, so it can simply be dropped.
-pub fn GridTable.walk(self) -> Walk { Walk { seed: @seed, next: (0, 0, 0) } }
+pub fn GridTable.walk(self) -> Walk {
+  claim result.is_for(self) and every point: Point { not result.has_passed(point) }
+  claim never allocates
+
+  Walk { seed: @seed, next: (0, 0, 0) }
+}
+
+pub spec fn Walk.is_for(self, map: GridTable) -> Bool { @seed == map.seed }
+
+pub spec fn Walk.has_passed(self, point: Point) -> Bool {
+  is_before(cursor_of(point, @seed), @next)
+}
+
+pub spec fn times_listed(cells: [Located], located: Located) -> Int {
+  cells.count(each => each == located)
+}
 
 // Hands over the next cells. It may read its first chain whole, even if that's over `max_buckets`.
 pub fn Walk.step(edit self, map: GridTable, max_cells: Limit, max_buckets: Limit) -> WalkStep
     fails WrongTable {
+  claim fails == not (old self).is_for(map)
+  claim @seed == old @seed and if fails { self == old self }
+
+  // It hands over just the cells that it passes, once each, with the records that they have now.
+  claim if succeeds {
+    every located: Located {
+      is_passed_now = @has_passed(located.point) and not (old self).has_passed(located.point)
+      times_listed(result.cells, located) == Int(is_passed_now and map.holds(located))
+    }
+  }
+
+  // It never goes back or stands still, and has only finished once it has passed every point.
+  claim every point: Point {
+    if (old self).has_passed(point) { @has_passed(point) }
+  }
+
+  claim if succeeds and old @next is some(from) { is_before(from, @next) }
+  claim if succeeds and result.is_finished {
+    every point: Point { @has_passed(point) }
+  }
+
+  claim terminates
+
+  // It keeps its limits, unless one chain is all that it reads.
+  claim if succeeds { result.cells.size <= max_cells }
+  claim if succeeds { result.buckets_read == Bucket.list_entries.calls.size }
+  claim if succeeds {
+    result.buckets_read <= max_buckets or Chains.read.calls.size == 1
+  }
+
+  claim if succeeds { result.buckets_read <= max(max_buckets, map.most_touched) }
+
   if map.seed != @seed { fail WrongTable {} }
 
   var cells = List<Located>(), buckets_read = 0
   while @next is some(from) and cells.size < max_cells and buckets_read < max_buckets {
+    invariant every located: Located {
+      is_passed_now = @has_passed(located.point) and not (old self).has_passed(located.point)
+      times_listed(cells, located) == Int(is_passed_now and map.holds(located))
+    }
+
+    invariant if buckets_read == 0 {
+      @next == old @next and Chains.read.calls.size == 0
+    } else {
+      old @next is some(start) and is_before(start, @next)
+    }
+
+    invariant cells.size <= max_cells and buckets_read == Bucket.list_entries.calls.size
+    invariant buckets_read <= max_buckets
+      or (Chains.read.calls.size == 1 and buckets_read <= map.most_touched)
+    decreases max(max_buckets - buckets_read, 0)
+
     span = map.round.span_of(from.0)
     allowed: Int? = if buckets_read == 0 { none } else { max_buckets - buckets_read }
     reading = map.chains.read(span.chain, allowed)
     buckets_read += reading.buckets_read
     entries = take reading.entries else break
-    @next = map.hand_over(entries, from, edit cells, max_cells) else first_after(span.last_rank)
+    @next = map.hand_over_chain(entries, span, from, edit cells, max_cells)
   }
 
   WalkStep { cells, buckets_read, is_finished: @next is none }
 }
 
-fn first_after(rank: u64) -> Cursor? { (try rank.checked_add(1), 0, 0) }
-
-fn GridTable.cursor_at(self, key: Key, place: Place) -> Cursor {
-  (rank_of(hash(key, @seed)), u64(key), place)
+fn cursor_at(key: Key, place: Place, seed: u64) -> Cursor {
+  (rank_of(hash(key, seed)), u64(key), place)
 }
 
-// Adds a chain's cells in order from a cursor, and returns the first that there's no room for.
-fn GridTable.hand_over(
+spec fn cursor_of(point: Point, seed: u64) -> Cursor {
+  cursor_at(key_of(point), place_of(point), seed)
+}
+
+// An end of none is past every point.
+spec fn is_before(cursor: Cursor, end: Cursor?) -> Bool {
+  if end is some(later) { cursor < later } else { true }
+}
+
+pub spec fn GridTable.holds(self, located: Located) -> Bool {
+  opaque
+
+  @get(located.point) == located.cell
+}
+
+// Adds a chain's cells in order from a cursor, while there's room. Returns where to go on from.
+fn GridTable.hand_over_chain(
   self,
   take entries: List<Entry>,
+  span: Span,
   from: Cursor,
   edit cells: List<Located>,
   max_cells: Limit,
 ) -> Cursor? {
-  entries.sort_by(entry => @cursor_at(entry.key, 0))
-  for entry in entries {
-    start = @cursor_at(entry.key, 0)
-    if @cursor_at(entry.key, Place.max_value()) < from { continue }
+  proved require span == @round.span_of(from.0) and cells.size < max_cells
+  proved require @has_chain(span.chain, entries)
 
-    first_place = if start < from { from.2 } else { 0 }
+  claim is_before(from, result) and cells.size <= max_cells
+  claim every located: Located {
+    cursor = cursor_of(located.point, @seed)
+    times_listed(cells, located)
+      == times_listed(old cells, located)
+        + Int(@holds(located) and from <= cursor and is_before(cursor, result))
+  }
+
+  entries.sort_by(entry => cursor_at(entry.key, 0, @seed))
+  prove @has_chain(span.chain, entries)
+  proof a_chain_has_each_of_its_tiles_once(self, span.chain, entries)
+  prove @are_in_order(entries)
+  for i, entry in entries {
+    invariant cells.size <= max_cells
+    invariant cells.size < max_cells
+      or every j in i..entries.size { from < cursor_at(entries[j].key, 0, @seed) }
+    invariant every located: Located {
+      times_listed(cells, located)
+        == times_listed(old cells, located) + Int(@is_due(located, from, entries[..i]))
+    }
+
+    proof one_more_tile(self, from, entries, i)
+    if cursor_at(entry.key, 255, @seed) < from { continue }
+
+    first_place = if cursor_at(entry.key, 0, @seed) < from { from.2 } else { 0 }
     if @hand_over_tile(entry, first_place, edit cells, max_cells) is some(place) {
-      return @cursor_at(entry.key, place)
+      proof earlier_tiles_come_first(self, from, entries, i)
+      return cursor_at(entry.key, place, @seed)
     }
   }
 
-  none
+  proof a_chain_is_due_up_to_its_last_rank(self, from, entries)
+  (try span.last_rank.checked_add(1), 0, 0)
 }
 
-// Does the same for one tile, and returns a place.
+// Does the same for one tile, and returns the first place that there's no room for.
 fn GridTable.hand_over_tile(
   self,
   entry: Entry,
@@ -80,11 +181,36 @@ fn GridTable.hand_over_tile(
   edit cells: List<Located>,
   max_cells: Limit,
 ) -> Place? {
+  proved require @index.get(entry.key) == entry.tile and cells.size <= max_cells
+
+  claim cells.size <= max_cells
+  claim if result is some(place) { place >= first_place + Int(old cells.size < max_cells) }
+  claim every located: Located {
+    at = place_of(located.point)
+    is_passed = at >= first_place and if result is some(place) { at < place } else { true }
+    times_listed(cells, located)
+      == times_listed(old cells, located)
+        + Int(@holds(located) and key_of(located.point) == entry.key and is_passed)
+  }
+
   var from: Size = first_place
   while @tiles.next_place(entry.tile, from) is some(place) {
+    invariant first_place <= from <= 256 and cells.size <= max_cells
+    invariant from > first_place or cells.size == old cells.size
+    invariant every located: Located {
+      is_passed = first_place <= place_of(located.point) < from
+      times_listed(cells, located)
+        == times_listed(old cells, located)
+          + Int(@holds(located) and key_of(located.point) == entry.key and is_passed)
+    }
+
+    decreases 256 - from
+
     if cells.size >= max_cells { return place }
 
     cell = unpack(@tiles.get(entry.tile, place)) else panic("`next_place` skips the blanks")
+    proof grid.every_place_has_a_point(entry.key, place)
+    proof grid.no_other_point_has_its_place(point_of(entry.key, place))
     cells.push(Located { point: point_of(entry.key, place), cell })
     from = Int(place) + 1
   }

@@ -46,6 +46,10 @@ pub spec fn Bucket.copies(self, entry: Entry) -> Int {
   @copies_below(@size(), entry)
 }
 
+pub spec fn copies_in(entries: [Entry], entry: Entry) -> Int {
+  entries.count(each => each == entry)
+}
+
 pub spec fn Bucket.entry(self, slot: Slot) -> Entry {
   Entry { key: @keys[slot], tile: @tile(slot) }
 }
@@ -110,7 +114,17 @@ pub inline fn Bucket.tile(self, slot: Slot) -> Tile {
 }
 
 pub fn Bucket.list_entries(self, edit entries: List<Entry>) {
-  for slot in 0..@size() { entries.push(Entry { key: @keys[slot], tile: @tile(slot) }) }
+  claim every entry: Entry {
+    copies_in(entries, entry) == copies_in(old entries, entry) + @copies(entry)
+  }
+
+  for slot in 0..@size() {
+    invariant every entry: Entry {
+      copies_in(entries, entry) == copies_in(old entries, entry) + @copies_below(slot, entry)
+    }
+
+    entries.push(Entry { key: @keys[slot], tile: @tile(slot) })
+  }
 }
 
 pub fn Bucket.set_tile(edit self, slot: Slot, tile: Tile) {

@@ -1,6 +1,6 @@
 // Numbered chains of buckets. Which chain a key belongs in is for the caller to say.
 import ../grid { Key }
-import ./bucket { Bucket, Entry, Link, Slot }
+import ./bucket { Bucket, Entry, Link, Slot, copies_in }
 import ./halves { divide }
 import ./overflow { Overflow, one_bucket_changes_copies, same_buckets_have_same_copies }
 import ./segments { Segments }
@@ -258,14 +258,32 @@ pub data Reading { entries: List<Entry>?, buckets_read: Int }
 
 // Reads each of a chain's buckets once. Its length isn't known until then, so this may give up.
 pub fn Chains.read(self, chain: Size, max_buckets: Int?) -> Reading {
-  proved require chain < @heads.size
+  proved require chain < @heads.size and (max_buckets else 1) >= 1
+
+  claim result.buckets_read == Bucket.list_entries.calls.size
+  claim result.buckets_read == min(@length(chain), max_buckets else @length(chain))
+  claim (result.entries is none) == (result.buckets_read < @length(chain))
+  claim if result.entries is some(entries) {
+    every entry: Entry { copies_in(entries, entry) == @copies(chain, entry) }
+  }
 
   var entries = List<Entry>(), buckets_read = 1
   @heads.at(chain).list_entries(edit entries)
   var next = @heads.at(chain).next()
+  spec var rest = @links[chain]
   while next is some(link) {
+    invariant 1 <= buckets_read <= (max_buckets else buckets_read)
+    invariant buckets_read == Bucket.list_entries.calls.size and buckets_read <= @length(chain)
+    invariant rest == @links[chain][buckets_read - 1..] and next == rest.first()
+    invariant every entry: Entry {
+      copies_in(entries, entry) + @overflow.copies(rest, entry) == @copies(chain, entry)
+    }
+
+    decreases rest.size
+
     if buckets_read == max_buckets { return Reading { entries: none, buckets_read } }
 
+    spec rest = rest[1..]
     spill = @overflow.at(link)
     spill.list_entries(edit entries)
     buckets_read += 1

@@ -54,6 +54,11 @@ pub fn Listing.get(self, place: Place) -> Packed {
 
 // Returns the lowest place, at or after `from`, that has a cell.
 pub fn Listing.next_place(self, from: Size) -> Place? {
+  claim if result is some(place) { place >= from and @get(place) != blank }
+  claim every at: Place {
+    if at >= from and @get(at) != blank { result is some(place) and place <= at }
+  }
+
   var lowest = cells_per_tile
   for slot, place in @places {
     if place >= from and @cells[slot] != blank { lowest = min(lowest, place) }

@@ -164,6 +164,11 @@ pub fn Tiles.each_place<E>(self, tile: Tile, visit: fn(Place, Packed) fails E) f
 pub fn Tiles.next_place(self, tile: Tile, from: Size) -> Place? {
   proved require @has(tile)
 
+  claim if result is some(place) { place >= from and @get(tile, place) != blank }
+  claim every at: Place {
+    if at >= from and @get(tile, at) != blank { result is some(place) and place <= at }
+  }
+
   match tile {
     :block(block) => {
       for at in from..cells_per_tile {

@@ -1,0 +1,112 @@
+// Why a chain's tiles, once they're sorted, have just the cells of its span and in the walk's
+// order.
+part of gridtable
+
+spec fn GridTable.has_chain(self, chain: Size, entries: [Entry]) -> Bool {
+  opaque
+
+  chain < @bucket_count()
+    and every entry: Entry { copies_in(entries, entry) == @chains.copies(chain, entry) }
+}
+
+spec fn GridTable.are_in_order(self, entries: [Entry]) -> Bool {
+  every j in 0..entries.size {
+    every i in 0..j {
+      cursor_at(entries[i].key, 0, @seed) < cursor_at(entries[j].key, 0, @seed)
+    }
+  }
+}
+
+// Whether a cell is one of these tiles', and isn't before the cursor.
+spec fn GridTable.is_due(self, located: Located, from: Cursor, entries: [Entry]) -> Bool {
+  opaque
+
+  @holds(located)
+    and from <= cursor_of(located.point, @seed)
+    and any entry in entries { entry.key == key_of(located.point) }
+}
+
+proof fn a_chain_has_each_of_its_tiles_once(map: GridTable, chain: Size, entries: [Entry]) {
+  require map.has_chain(chain, entries)
+
+  claim every entry in entries {
+    map.index.get(entry.key) == entry.tile and map.home(entry.key) == chain
+  }
+
+  claim every key: Key {
+    if map.index.get(key) is some(tile) and map.home(key) == chain {
+      entries.has(Entry { key, tile })
+    }
+  }
+
+  claim every j in 0..entries.size {
+    every i in 0..j { entries[i].key != entries[j].key }
+  }
+
+  unfold map.has_chain(chain, entries)
+  unfold map.index.matches_chains(map.chains, map.round, map.seed)
+}
+
+proof fn one_more_tile(map: GridTable, from: Cursor, entries: [Entry], i: Size) {
+  require i < entries.size, map.are_in_order(entries)
+
+  claim every located: Located {
+    is_in_tile = map.holds(located)
+      and key_of(located.point) == entries[i].key
+      and from <= cursor_at(entries[i].key, place_of(located.point), map.seed)
+    Int(map.is_due(located, from, entries[..i + 1]))
+      == Int(map.is_due(located, from, entries[..i])) + Int(is_in_tile)
+  } by {
+    unfold map.is_due(located, from, entries[..i + 1])
+    unfold map.is_due(located, from, entries[..i])
+  }
+}
+
+proof fn a_chain_is_due_up_to_its_last_rank(map: GridTable, from: Cursor, entries: [Entry]) {
+  spec span = map.round.span_of(from.0)
+
+  require map.has_chain(span.chain, entries)
+
+  claim every located: Located {
+    cursor = cursor_of(located.point, map.seed)
+    map.is_due(located, from, entries)
+      == (map.holds(located) and from <= cursor and cursor.0 <= span.last_rank)
+  } by {
+    key = key_of(located.point)
+    a_chain_has_each_of_its_tiles_once(map, span.chain, entries)
+    unfold map.is_due(located, from, entries)
+    prove if map.holds(located) { map.index.get(key) is not none }
+    prove if map.holds(located) {
+      (any entry in entries { entry.key == key }) == (map.home(key) == span.chain)
+    }
+  }
+}
+
+proof fn earlier_tiles_come_first(map: GridTable, from: Cursor, entries: [Entry], i: Size) {
+  spec span = map.round.span_of(from.0)
+
+  require map.has_chain(span.chain, entries), map.are_in_order(entries), i < entries.size
+  require from <= cursor_at(entries[i].key, 255, map.seed)
+
+  claim every located: Located {
+    cursor = cursor_of(located.point, map.seed)
+    map.is_due(located, from, entries[..i])
+      == (map.holds(located) and from <= cursor < cursor_at(entries[i].key, 0, map.seed))
+  } by {
+    a_chain_has_each_of_its_tiles_once(map, span.chain, entries)
+    prove cursor_at(entries[i].key, 0, map.seed).0 <= span.last_rank
+    a_chain_is_due_up_to_its_last_rank(map, from, entries)
+    unfold map.is_due(located, from, entries)
+    unfold map.is_due(located, from, entries[..i])
+    key = key_of(located.point)
+    cursor = cursor_of(located.point, map.seed)
+    start = cursor_at(entries[i].key, 0, map.seed)
+    prove (cursor < start) == (cursor_at(key, 0, map.seed) < start)
+    prove if map.is_due(located, from, entries[..i]) { cursor < start }
+    prove every j in 0..entries.size {
+      if entries[j].key == key and cursor < start { j < i and entries[..i][j].key == key }
+    }
+
+    prove if map.holds(located) and from <= cursor < start { map.is_due(located, from, entries) }
+  }
+}
