@@ -37,6 +37,14 @@ pub spec fn Walk.has_passed(self, point: Point) -> Bool {
   is_before(cursor_of(point, @seed), @next)
 }
 
+// Whether these are just the cells that a step has passed, once each, with their present records.
+pub spec fn Walk.has_handed_over(self, before: Walk, map: GridTable, cells: [Located]) -> Bool {
+  every located: Located {
+    is_passed_now = @has_passed(located.point) and not before.has_passed(located.point)
+    times_listed(cells, located) == Int(is_passed_now and map.holds(located))
+  }
+}
+
 pub spec fn times_listed(cells: [Located], located: Located) -> Int {
   cells.count(each => each == located)
 }
@@ -47,13 +55,7 @@ pub fn Walk.step(edit self, map: GridTable, max_cells: Limit, max_buckets: Limit
   claim fails == not (old self).is_for(map)
   claim @seed == old @seed and if fails { self == old self }
 
-  // It hands over just the cells that it passes, once each, with the records that they have now.
-  claim if succeeds {
-    every located: Located {
-      is_passed_now = @has_passed(located.point) and not (old self).has_passed(located.point)
-      times_listed(result.cells, located) == Int(is_passed_now and map.holds(located))
-    }
-  }
+  claim if succeeds { @has_handed_over(old self, map, result.cells) }
 
   // It never goes back or stands still, and has only finished once it has passed every point.
   claim every point: Point {
@@ -80,11 +82,7 @@ pub fn Walk.step(edit self, map: GridTable, max_cells: Limit, max_buckets: Limit
 
   var cells = List<Located>(), buckets_read = 0
   while @next is some(from) and cells.size < max_cells and buckets_read < max_buckets {
-    invariant every located: Located {
-      is_passed_now = @has_passed(located.point) and not (old self).has_passed(located.point)
-      times_listed(cells, located) == Int(is_passed_now and map.holds(located))
-    }
-
+    invariant @has_handed_over(old self, map, cells)
     invariant if buckets_read == 0 {
       @next == old @next and Chains.read.calls.size == 0
     } else {
