@@ -11,6 +11,10 @@ pub data Cell { surface: Surface = :floor, dirt: u8 = 0, visits: u16 = 0 }
 // A record, and the point that it's stored at.
 pub data Located { point: Point, cell: Cell }
 
+pub spec fn times_listed(cells: [Located], located: Located) -> Int {
+  cells.count(each => each == located)
+}
+
 // A `Cell?` in four bytes, where the language's own takes six. Memory that's zeroed holds no cells.
 pub type Packed = distinct u32
 

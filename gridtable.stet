@@ -7,7 +7,9 @@ pub module
 
 part walk, proofs/walk
 
-import ./grid { Key, Packed, Place, blank, is_corner, key_of, pack, place_of, point_of, unpack }
+import ./grid {
+  Key, Packed, Place, blank, is_corner, key_of, pack, place_of, point_of, times_listed, unpack,
+}
 import ./hashing { Round, Span, hash, rank_of }
 import ./index { Index }
 import ./loading

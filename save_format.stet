@@ -1,7 +1,10 @@
 // The bytes of a save, which README.md describes: a header, runs of cells, and a checksum.
+part proofs/save_format
+
 import crc
 import ./grid {
-  Cell, Located, Key, Place, Point, Surface, cells_per_tile, key_of, place_of, point_of,
+  Cell, Located, Key, Place, Point, Surface, cells_per_tile, is_corner, key_of, place_of, point_of,
+  times_listed,
 }
 
 const magic = "GRIDSAVE"
@@ -30,27 +33,42 @@ LoadError is Shown {
 }
 
 pub fn write_header(edit bytes: List<u8>) {
+  claim bytes.size == old bytes.size + 9
+
   bytes.extend(magic)
   bytes.push(version)
 }
 
 // Writes cells in the order that they're given, in as few runs as that allows.
 pub fn write_cells(edit bytes: List<u8>, cells: [Located]) {
+  claim has_added(old bytes, bytes, cells)
+
   var start = 0
   while start < cells.size {
+    invariant 0 <= start <= cells.size and has_added(old bytes, bytes, cells[..start])
+
     end = start + first_run_size(cells[start..])
+    spec before = bytes
     write_run(edit bytes, cells[start..end])
+    proof additions_join(old bytes, before, bytes, cells[..start], cells[start..end])
+    prove cells[..start] + cells[start..end] == cells[..end]
     start = end
   }
 }
 
 // A run's cells are at consecutive places of one tile.
 fn first_run_size(cells: [Located]) -> Size {
+  proved require cells.size > 0
+
+  claim result <= cells.size and is_a_run(cells[..result])
+
   first = cells[0].point
   var size = 1
   while cells.get(size) is some(next)
       and key_of(next.point) == key_of(first)
       and Int(place_of(next.point)) == Int(place_of(first)) + size {
+    invariant size <= cells.size and is_a_run(cells[..size])
+
     size += 1
   }
 
@@ -58,19 +76,46 @@ fn first_run_size(cells: [Located]) -> Size {
 }
 
 fn write_run(edit bytes: List<u8>, cells: [Located]) {
+  proved require is_a_run(cells)
+
+  claim has_added(old bytes, bytes, cells)
+
+  spec start = bytes.size
   bytes.put_le16(u16(cells.size))
   bytes.put_le32(u32.wrap(cells[0].point.x))
   bytes.put_le32(u32.wrap(cells[0].point.y))
-  for located in cells { bytes.put_le32(encode(located.cell)) }
+  prove count_of(bytes[start..]) == cells.size
+  prove first_point_of(bytes[start..]) == cells[0].point
+  spec head = bytes
+  for i, located in cells {
+    invariant bytes.size == head.size + 4 * i and bytes[..head.size] == head
+    invariant every j in 0..i {
+      number_at(bytes, head.size + 4 * j) == record_of(cells[j].cell)
+    }
+
+    bytes.put_le32(encode(located.cell))
+  }
+
+  spec run = bytes[start..]
+  prove every i, each in cells { number_at(run, 10 + 4 * i) == record_of(each.cell) }
+  prove every located: Located { Int(run_has(run, located)) == times_listed(cells, located) } by {
+    a_run_has_its_cells(run, cells, located)
+  }
+
+  proof one_run(run)
 }
 
 // This isn't a Packed, so that the table's layout can change without changing the format.
 fn encode(cell: Cell) -> u32 {
+  claim result == record_of(cell)
+
   u32(Int(cell.surface)) | (u32(cell.dirt) << 8) | (u32(cell.visits) << 16)
 }
 
 // `checksum` covers the save's earlier pieces, and `bytes` is its last.
 pub fn write_end(edit bytes: List<u8>, checksum: u32) {
+  claim bytes.size == old bytes.size + 6 and bytes[..old bytes.size] == old bytes
+
   bytes.put_le16(end_mark)
   bytes.put_le32(crc.crc32(checksum, bytes))
 }
@@ -86,15 +131,41 @@ pub data Run { key: Key, first_place: Place, count: u16, records_at: Size }
 
 // Checks all of a save but its records, and returns its runs.
 pub fn find_runs(bytes: [u8]) -> List<Run> fails LoadError {
+  claim if succeeds {
+    is_sealed(bytes) and every run in result { run.fits(bytes) }
+  }
+
+  claim if succeeds {
+    every located: Located {
+      times_found(result, bytes, located) == times_saved(runs_of(bytes), located)
+    }
+  }
+
+  claim never panics
+  claim terminates
+
   check_header(bytes)
+  if bytes.size < header_bytes { fail :cut_short }
+
   var runs = List<Run>(), at = header_bytes
   loop {
+    invariant 9 <= at <= bytes.size and runs.size <= at and are_runs(bytes[9..at])
+    invariant every run in runs { run.fits(bytes) }
+    invariant every located: Located {
+      times_found(runs, bytes, located) == times_saved(bytes[9..at], located)
+    }
+
+    decreases bytes.size - at
+
     count = bytes.le16(at) else fail :cut_short
     if count == end_mark { break }
 
     run = read_run(bytes, at, count)
     runs.push(run)
-    at = run.records_at + record_bytes * Int(count)
+    next = run.records_at + record_bytes * Int(count)
+    proof runs_join(bytes[9..at], bytes[at..next])
+    prove bytes[9..at] + bytes[at..next] == bytes[9..next]
+    at = next
   }
 
   end = at + count_bytes
@@ -104,6 +175,20 @@ pub fn find_runs(bytes: [u8]) -> List<Run> fails LoadError {
 }
 
 fn read_run(bytes: [u8], at: Size, count: u16) -> Run fails LoadError {
+  proved require at <= bytes.size and bytes.le16(at) == count and count > 0
+
+  spec end = at + 10 + 4 * Int(count)
+
+  claim if succeeds {
+    result.fits(bytes)
+      and result.records_at == at + 10
+      and result.count == count
+      and are_runs(bytes[at..end])
+      and every located: Located {
+        times_saved(bytes[at..end], located) == Int(result.has_below(count, bytes, located))
+      }
+  }
+
   x = bytes.le32(at + count_bytes) else fail :cut_short
   y = bytes.le32(at + count_bytes + 4) else fail :cut_short
   first = Point { x: i32.wrap(x), y: i32.wrap(y) }
@@ -111,16 +196,42 @@ fn read_run(bytes: [u8], at: Size, count: u16) -> Run fails LoadError {
 
   records_at = at + run_header_bytes
   if records_at + record_bytes * Int(count) > bytes.size { fail :cut_short }
-  Run { key: key_of(first), first_place: place_of(first), count, records_at }
+
+  run = Run { key: key_of(first), first_place: place_of(first), count, records_at }
+  prove count_of(bytes[at..end]) == count and first_point_of(bytes[at..end]) == first
+  proof one_run(bytes[at..end])
+  prove every located: Located {
+    run_has(bytes[at..end], located) == run.has_below(count, bytes, located)
+  } by {
+    unfold run_has(bytes[at..end], located)
+    unfold run.has_below(count, bytes, located)
+  }
+
+  run
 }
 
 // Returns one of a run's cells, or none if its record isn't a valid one.
 pub fn Run.cell(self, bytes: [u8], number: Size) -> Located? {
+  proved require @fits(bytes) and number < @count
+
+  claim if result is some(found) {
+    every located: Located {
+      Int(@has_below(number + 1, bytes, located))
+        == Int(@has_below(number, bytes, located)) + Int(located == found)
+    }
+  }
+
+  claim never panics
+
+  proof grid.every_place_has_a_point(@key, u8(number + @first_place))
+  proof grid.no_other_point_has_its_place(point_of(@key, u8(number + @first_place)))
   cell = try decode(bytes.load_le32(@records_at + record_bytes * number))
   Located { point: point_of(@key, u8(number + @first_place)), cell }
 }
 
 fn decode(record: u32) -> Cell? {
+  claim every cell: Cell { (result == cell) == (record == record_of(cell)) }
+
   surface = try Surface.all.get(record & 0xff)
   Cell { surface, dirt: u8.wrap(record >> 8), visits: u16.wrap(record >> 16) }
 }

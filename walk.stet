@@ -45,10 +45,6 @@ pub spec fn Walk.has_handed_over(self, before: Walk, map: GridTable, cells: [Loc
   }
 }
 
-pub spec fn times_listed(cells: [Located], located: Located) -> Int {
-  cells.count(each => each == located)
-}
-
 // Hands over the next cells. It may read its first chain whole, even if that's over `max_buckets`.
 pub fn Walk.step(edit self, map: GridTable, max_cells: Limit, max_buckets: Limit) -> WalkStep
     fails WrongTable {
