@@ -1,5 +1,7 @@
 // The rules that span many calls. Each function here makes the real calls, and is only proved.
-import ./gridtable { Cell, GridTable, Limit, Located, Point, Walk }
+import ./gridtable { Cell, GridTable, Limit, Loader, Located, Point, Save, Walk }
+import ./grid { times_listed }
+import ./save_format { gives, runs_of }
 
 pub type Turn = store(Point, Cell) | step(Limit, Limit)
 
@@ -13,6 +15,19 @@ spec fn has_no_point_twice(cells: [Located]) -> Bool {
   }
 }
 
+// Whether the cells that have come are all behind a walk, and include each old one that's behind
+// it.
+spec fn is_on_course(walk: Walk, cells: [Located], at_start: GridTable, map: GridTable) -> Bool {
+  walk.is_for(map)
+    and has_no_point_twice(cells)
+    and (every located in cells { walk.has_passed(located.point) })
+    and every point: Point {
+      if at_start.get(point) is not none {
+        map.get(point) is not none and (has_point(cells, point) or not walk.has_passed(point))
+      }
+    }
+}
+
 // Begins a walk, and takes any steps and stores. Returns what came, and whether it finished.
 pub fn walk_between_stores(edit map: GridTable, turns: [Turn]) -> (List<Located>, Bool) {
   claim succeeds and has_no_point_twice(result.0)
@@ -22,14 +37,7 @@ pub fn walk_between_stores(edit map: GridTable, turns: [Turn]) -> (List<Located>
 
   var walk = map.walk(), cells = List<Located>(), is_finished = false
   for turn in turns {
-    invariant walk.is_for(map) and has_no_point_twice(cells)
-    invariant every located in cells { walk.has_passed(located.point) }
-    invariant every point: Point { not is_finished or walk.has_passed(point) }
-    invariant every point: Point {
-      if (old map).get(point) is not none {
-        map.get(point) is not none and (has_point(cells, point) or not walk.has_passed(point))
-      }
-    }
+    invariant is_on_course(walk, cells, old map, map) and (walk.has_finished() or not is_finished)
 
     match turn {
       :store(point, cell) => map.put(point, cell)
@@ -44,6 +52,62 @@ pub fn walk_between_stores(edit map: GridTable, turns: [Turn]) -> (List<Located>
   }
 
   (cells, is_finished)
+}
+
+// Does the same with a save, whose bytes go to a loader.
+pub fn save_between_stores(
+  edit map: GridTable,
+  turns: [Turn],
+  edit loader: Loader,
+) -> (Save, Bool) {
+  proved require loader.given().size == 0
+
+  claim if succeeds { has_no_point_twice(result.0.cells) }
+  claim if succeeds { loader.given().size <= 14 * result.0.cells.size + 15 }
+  claim if succeeds and result.1 {
+    gives(runs_of(loader.given()), result.0.cells) and every point: Point {
+      (old map).get(point) is none or has_point(result.0.cells, point)
+    }
+  }
+
+  var save = Save.new(map), is_finished = false
+  for turn in turns {
+    invariant is_on_course(save.walk, save.cells, old map, map) and loader.given() == save.yielded
+    invariant if is_finished {
+      save.walk.has_finished() and gives(runs_of(save.yielded), save.cells)
+    }
+
+    match turn {
+      :store(point, cell) => map.put(point, cell)
+      :step(max_cells, max_buckets) => {
+        spec before = save
+        step = save.step(map, max_cells, max_buckets)
+        proof a_step_has_each_point_once(
+          map,
+          before.walk,
+          save.walk,
+          save.cells[before.cells.size..],
+        )
+        loader.add(step.bytes)
+        is_finished = step.is_finished
+      }
+    }
+  }
+
+  (save, is_finished)
+}
+
+// Loads a finished save. If that gives a table, it has just the cells and records that were saved.
+pub fn save_and_load(edit map: GridTable, turns: [Turn], seed: u64) -> (Save, GridTable)? {
+  claim if succeeds and result is some((save, loaded)) {
+    every located: Located {
+      Int(loaded.holds(located)) == times_listed(save.cells, located)
+    }
+  }
+
+  var loader = Loader.new(seed)
+  (save, is_finished) = save_between_stores(edit map, turns, edit loader)
+  if is_finished { (save, loader.finish()) } else { none }
 }
 
 proof fn a_step_has_each_point_once(map: GridTable, before: Walk, after: Walk, cells: [Located]) {

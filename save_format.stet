@@ -42,10 +42,12 @@ pub fn write_header(edit bytes: List<u8>) {
 // Writes cells in the order that they're given, in as few runs as that allows.
 pub fn write_cells(edit bytes: List<u8>, cells: [Located]) {
   claim has_added(old bytes, bytes, cells)
+  claim bytes.size <= old bytes.size + 14 * cells.size
 
   var start = 0
   while start < cells.size {
     invariant 0 <= start <= cells.size and has_added(old bytes, bytes, cells[..start])
+    invariant bytes.size <= old bytes.size + 14 * start
 
     end = start + first_run_size(cells[start..])
     spec before = bytes
@@ -78,7 +80,7 @@ fn first_run_size(cells: [Located]) -> Size {
 fn write_run(edit bytes: List<u8>, cells: [Located]) {
   proved require is_a_run(cells)
 
-  claim has_added(old bytes, bytes, cells)
+  claim has_added(old bytes, bytes, cells) and bytes.size == old bytes.size + 10 + 4 * cells.size
 
   spec start = bytes.size
   bytes.put_le16(u16(cells.size))

@@ -33,6 +33,8 @@ pub fn GridTable.walk(self) -> Walk {
 
 pub spec fn Walk.is_for(self, map: GridTable) -> Bool { @seed == map.seed }
 
+pub spec fn Walk.has_finished(self) -> Bool { @next is none }
+
 pub spec fn Walk.has_passed(self, point: Point) -> Bool {
   is_before(cursor_of(point, @seed), @next)
 }
@@ -63,6 +65,8 @@ pub fn Walk.step(edit self, map: GridTable, max_cells: Limit, max_buckets: Limit
     every point: Point { @has_passed(point) }
   }
 
+  claim if succeeds { result.is_finished == @has_finished() }
+  claim if succeeds and (old self).has_finished() { result.is_finished and result.cells.size == 0 }
   claim terminates
 
   // It keeps its limits, unless one chain is all that it reads.

@@ -102,14 +102,16 @@ pub proof fn runs_join(first: [u8], second: [u8]) {
   }
 }
 
-// Whether the bytes that have been added are runs with just these cells.
+// Whether some bytes are runs with just these cells.
+pub spec fn gives(runs: [u8], cells: [Located]) -> Bool {
+  are_runs(runs)
+    and every located: Located { times_saved(runs, located) == times_listed(cells, located) }
+}
+
 pub spec fn has_added(before: [u8], after: [u8], cells: [Located]) -> Bool {
   before.size <= after.size
     and after[..before.size] == before
-    and are_runs(after[before.size..])
-    and every located: Located {
-      times_saved(after[before.size..], located) == times_listed(cells, located)
-    }
+    and gives(after[before.size..], cells)
 }
 
 proof fn additions_join(start: [u8], middle: [u8], end: [u8], first: [Located], second: [Located]) {
