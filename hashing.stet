@@ -110,8 +110,6 @@ proof fn a_chain_is_a_remainder(round: Round, chain: Size, modulus: u64, hashed:
     == if round.next_to_split <= chain < round.width { round.width } else { 2 * round.width }
 
   claim (round.home(hashed) == chain) == (hashed % modulus == chain)
-
-  one_more_bit(hashed, round.width)
 }
 
 proof fn a_remainder_is_a_range_of_ranks(rank: u64, modulus: u64, hashed: u64) {

@@ -38,6 +38,7 @@ pub fn Loader.finish(take self) -> GridTable fails LoadError {
 
   var map = GridTable.new(@seed)
   for i, run in runs {
+    // The table has just the cells of the runs so far, and none of them came twice.
     invariant every located: Located {
       Int(map.holds(located)) == times_found(runs[..i], @bytes, located)
     }

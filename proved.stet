@@ -73,9 +73,6 @@ pub fn save_between_stores(
   var save = Save.new(map), is_finished = false
   for turn in turns {
     invariant is_on_course(save.walk, save.cells, old map, map) and loader.given() == save.yielded
-    invariant if is_finished {
-      save.walk.has_finished() and gives(runs_of(save.yielded), save.cells)
-    }
 
     match turn {
       :store(point, cell) => map.put(point, cell)
@@ -127,5 +124,4 @@ proof fn a_step_has_each_point_once(map: GridTable, before: Walk, after: Walk, c
   }
 
   prove every located in cells { map.holds(located) }
-  prove every located in cells { map.get(located.point) == located.cell }
 }

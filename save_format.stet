@@ -47,13 +47,11 @@ pub fn write_cells(edit bytes: List<u8>, cells: [Located]) {
   var start = 0
   while start < cells.size {
     invariant 0 <= start <= cells.size and has_added(old bytes, bytes, cells[..start])
-    invariant bytes.size <= old bytes.size + 14 * start
 
     end = start + first_run_size(cells[start..])
     spec before = bytes
     write_run(edit bytes, cells[start..end])
     proof additions_join(old bytes, before, bytes, cells[..start], cells[start..end])
-    prove cells[..start] + cells[start..end] == cells[..end]
     start = end
   }
 }
@@ -69,8 +67,6 @@ fn first_run_size(cells: [Located]) -> Size {
   while cells.get(size) is some(next)
       and key_of(next.point) == key_of(first)
       and Int(place_of(next.point)) == Int(place_of(first)) + size {
-    invariant size <= cells.size and is_a_run(cells[..size])
-
     size += 1
   }
 
@@ -91,9 +87,6 @@ fn write_run(edit bytes: List<u8>, cells: [Located]) {
   spec head = bytes
   for i, located in cells {
     invariant bytes.size == head.size + 4 * i and bytes[..head.size] == head
-    invariant every j in 0..i {
-      number_at(bytes, head.size + 4 * j) == record_of(cells[j].cell)
-    }
 
     bytes.put_le32(encode(located.cell))
   }
@@ -103,8 +96,6 @@ fn write_run(edit bytes: List<u8>, cells: [Located]) {
   prove every located: Located { Int(run_has(run, located)) == times_listed(cells, located) } by {
     a_run_has_its_cells(run, cells, located)
   }
-
-  proof one_run(run)
 }
 
 // This isn't a Packed, so that the table's layout can change without changing the format.
@@ -151,8 +142,6 @@ pub fn find_runs(bytes: [u8]) -> List<Run> fails LoadError {
 
   var runs = List<Run>(), at = header_bytes
   loop {
-    invariant 9 <= at <= bytes.size and runs.size <= at and are_runs(bytes[9..at])
-    invariant every run in runs { run.fits(bytes) }
     invariant every located: Located {
       times_found(runs, bytes, located) == times_saved(bytes[9..at], located)
     }
@@ -166,7 +155,6 @@ pub fn find_runs(bytes: [u8]) -> List<Run> fails LoadError {
     runs.push(run)
     next = run.records_at + record_bytes * Int(count)
     proof runs_join(bytes[9..at], bytes[at..next])
-    prove bytes[9..at] + bytes[at..next] == bytes[9..next]
     at = next
   }
 
@@ -199,17 +187,8 @@ fn read_run(bytes: [u8], at: Size, count: u16) -> Run fails LoadError {
   records_at = at + run_header_bytes
   if records_at + record_bytes * Int(count) > bytes.size { fail :cut_short }
 
-  run = Run { key: key_of(first), first_place: place_of(first), count, records_at }
-  prove count_of(bytes[at..end]) == count and first_point_of(bytes[at..end]) == first
   proof one_run(bytes[at..end])
-  prove every located: Located {
-    run_has(bytes[at..end], located) == run.has_below(count, bytes, located)
-  } by {
-    unfold run_has(bytes[at..end], located)
-    unfold run.has_below(count, bytes, located)
-  }
-
-  run
+  Run { key: key_of(first), first_place: place_of(first), count, records_at }
 }
 
 // Returns one of a run's cells, or none if its record isn't a valid one.

@@ -70,19 +70,9 @@ pub fn Save.step(edit self, map: GridTable, max_cells: Limit, max_buckets: Limit
 
   @cells = proof_only(@cells + step.cells)
   @yielded = proof_only(@yielded + bytes)
+  prove if @stage is :unstarted { @cells == step.cells }
   proof {
-    match @stage {
-      :unstarted => {
-        prove @cells == step.cells
-        prove runs == if step.is_finished { runs_of(@yielded) } else { @yielded[9..] }
-      }
-      :under_way => {
-        save_format.runs_join((old @yielded)[9..], runs)
-        prove (old @yielded)[9..] + runs
-          == if step.is_finished { runs_of(@yielded) } else { @yielded[9..] }
-      }
-      :finished => { prove @yielded == old @yielded and @cells == old @cells }
-    }
+    if @stage is :under_way { save_format.runs_join((old @yielded)[9..], runs) }
   }
 
   @checksum = crc.crc32(@checksum, bytes)

@@ -82,6 +82,7 @@ pub fn Walk.step(edit self, map: GridTable, max_cells: Limit, max_buckets: Limit
 
   var cells = List<Located>(), buckets_read = 0
   while @next is some(from) and cells.size < max_cells and buckets_read < max_buckets {
+    // The cells so far are just those that the cursor has passed in this step.
     invariant @has_handed_over(old self, map, cells)
     invariant if buckets_read == 0 {
       @next == old @next and Chains.read.calls.size == 0
@@ -89,9 +90,6 @@ pub fn Walk.step(edit self, map: GridTable, max_cells: Limit, max_buckets: Limit
       old @next is some(start) and is_before(start, @next)
     }
 
-    invariant cells.size <= max_cells and buckets_read == Bucket.list_entries.calls.size
-    invariant buckets_read <= max_buckets
-      or (Chains.read.calls.size == 1 and buckets_read <= map.most_touched)
     decreases max(max_buckets - buckets_read, 0)
 
     span = map.round.span_of(from.0)
@@ -145,11 +143,9 @@ fn GridTable.hand_over_chain(
   }
 
   entries.sort_by(entry => cursor_at(entry.key, 0, @seed))
-  prove @has_chain(span.chain, entries)
   proof a_chain_has_each_of_its_tiles_once(self, span.chain, entries)
   prove @are_in_order(entries)
   for i, entry in entries {
-    invariant cells.size <= max_cells
     invariant cells.size < max_cells
       or every j in i..entries.size { from < cursor_at(entries[j].key, 0, @seed) }
     invariant every located: Located {

@@ -71,13 +71,7 @@ pub proof fn a_changed_byte_breaks_the_seal(save: [u8], at: Size, byte: u8) {
   claim not is_sealed(save.with_item_at(at, byte))
 
   end = save.size - 4
-  changed = save.with_item_at(at, byte)
-  if at < end {
-    crc.crc32_shows_change(0, save[..end], at, byte)
-    prove changed[..end] == save[..end].with_item_at(at, byte)
-  } else {
-    prove changed[..end] == save[..end]
-  }
+  if at < end { crc.crc32_shows_change(0, save[..end], at, byte) }
 }
 
 pub proof fn runs_join(first: [u8], second: [u8]) {
@@ -93,12 +87,7 @@ pub proof fn runs_join(first: [u8], second: [u8]) {
 
   if first.size > 0 {
     size = run_size(first)
-    prove run_size(first + second) == size
-    prove (first + second)[..size] == first[..size]
-    prove (first + second)[size..] == first[size..] + second
     runs_join(first[size..], second)
-  } else {
-    prove first + second == second
   }
 }
 
@@ -120,7 +109,6 @@ proof fn additions_join(start: [u8], middle: [u8], end: [u8], first: [Located], 
   claim has_added(start, end, first + second)
 
   runs_join(middle[start.size..], end[middle.size..])
-  prove middle[start.size..] + end[middle.size..] == end[start.size..]
 }
 
 proof fn one_run(run: [u8]) {
@@ -128,8 +116,6 @@ proof fn one_run(run: [u8]) {
 
   claim are_runs(run)
   claim every located: Located { times_saved(run, located) == Int(run_has(run, located)) }
-
-  prove run[..run.size] == run
 }
 
 // Whether these cells are at consecutive places of one tile.
@@ -147,10 +133,7 @@ proof fn a_run_has_its_cells(run: [u8], cells: [Located], located: Located) {
   claim Int(run_has(run, located)) == times_listed(cells, located)
 
   grid.no_other_point_has_its_place(located.point)
-  number = Int(place_of(located.point)) - Int(place_of(cells[0].point))
   unfold run_has(run, located)
-  prove every i, each in cells { each != located or i == number }
-  prove run_has(run, located) == (0 <= number < cells.size and cells[number] == located)
 }
 
 // Whether a run that has been found gives a record for a point, among its first cells.

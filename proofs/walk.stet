@@ -42,9 +42,6 @@ proof fn a_chain_has_each_of_its_tiles_once(map: GridTable, chain: Size, entries
   claim every j in 0..entries.size {
     every i in 0..j { entries[i].key != entries[j].key }
   }
-
-  unfold map.has_chain(chain, entries)
-  unfold map.index.matches_chains(map.chains, map.round, map.seed)
 }
 
 proof fn one_more_tile(map: GridTable, from: Cursor, entries: [Entry], i: Size) {
@@ -56,9 +53,6 @@ proof fn one_more_tile(map: GridTable, from: Cursor, entries: [Entry], i: Size) 
       and from <= cursor_at(entries[i].key, place_of(located.point), map.seed)
     Int(map.is_due(located, from, entries[..i + 1]))
       == Int(map.is_due(located, from, entries[..i])) + Int(is_in_tile)
-  } by {
-    unfold map.is_due(located, from, entries[..i + 1])
-    unfold map.is_due(located, from, entries[..i])
   }
 }
 
@@ -74,7 +68,6 @@ proof fn a_chain_is_due_up_to_its_last_rank(map: GridTable, from: Cursor, entrie
   } by {
     key = key_of(located.point)
     a_chain_has_each_of_its_tiles_once(map, span.chain, entries)
-    unfold map.is_due(located, from, entries)
     prove if map.holds(located) { map.index.get(key) is not none }
     prove if map.holds(located) {
       (any entry in entries { entry.key == key }) == (map.home(key) == span.chain)
@@ -96,17 +89,10 @@ proof fn earlier_tiles_come_first(map: GridTable, from: Cursor, entries: [Entry]
     a_chain_has_each_of_its_tiles_once(map, span.chain, entries)
     prove cursor_at(entries[i].key, 0, map.seed).0 <= span.last_rank
     a_chain_is_due_up_to_its_last_rank(map, from, entries)
-    unfold map.is_due(located, from, entries)
-    unfold map.is_due(located, from, entries[..i])
     key = key_of(located.point)
     cursor = cursor_of(located.point, map.seed)
     start = cursor_at(entries[i].key, 0, map.seed)
     prove (cursor < start) == (cursor_at(key, 0, map.seed) < start)
     prove if map.is_due(located, from, entries[..i]) { cursor < start }
-    prove every j in 0..entries.size {
-      if entries[j].key == key and cursor < start { j < i and entries[..i][j].key == key }
-    }
-
-    prove if map.holds(located) and from <= cursor < start { map.is_due(located, from, entries) }
   }
 }

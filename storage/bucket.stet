@@ -118,13 +118,7 @@ pub fn Bucket.list_entries(self, edit entries: List<Entry>) {
     copies_in(entries, entry) == copies_in(old entries, entry) + @copies(entry)
   }
 
-  for slot in 0..@size() {
-    invariant every entry: Entry {
-      copies_in(entries, entry) == copies_in(old entries, entry) + @copies_below(slot, entry)
-    }
-
-    entries.push(Entry { key: @keys[slot], tile: @tile(slot) })
-  }
+  for slot in 0..@size() { entries.push(Entry { key: @keys[slot], tile: @tile(slot) }) }
 }
 
 pub fn Bucket.set_tile(edit self, slot: Slot, tile: Tile) {
