@@ -2,6 +2,7 @@
 import crc
 import ./gridtable { GridTable, Limit, Located, Point, Walk, WrongTable }
 import ./save_format { gives, runs_of, write_cells, write_end, write_header }
+import ./storage/bucket { Bucket }
 
 type Stage = unstarted | under_way | finished
 
@@ -57,8 +58,10 @@ pub fn Save.step(edit self, map: GridTable, max_cells: Limit, max_buckets: Limit
 
   claim if succeeds { result.cell_count <= max_cells }
   claim if succeeds { result.buckets_read <= max(max_buckets, map.most_touched) }
+  claim if succeeds { result.buckets_read == Bucket.list_entries.calls.size }
   claim before Walk.step(_, _, cells, buckets) { cells == max_cells and buckets == max_buckets }
   claim Walk.step.calls.size == 1
+  claim terminates
 
   step = @walk.step(map, max_cells, max_buckets)
   var bytes = List<u8>()
