@@ -27,6 +27,70 @@ A `Point` is any two i32s. A `Cell` has a `surface` (`:floor`, `:carpet`, `:obst
 | `size`, `bucket_count()` | The number of cells, and of buckets apart from overflow. |
 | `each(visit)` | Calls `visit(point, cell)` for every cell. It reads the whole table. |
 | `survey()` | Counts chains by length, overflow buckets, and the bytes of buckets and cells together, without the unused room in segments. It reads the whole table. |
+| `walk()` | Begins a walk, which reads the table a few cells at a time. |
+
+Its limits:
+- A cell can be overwritten, but not removed. Its record is these four bytes, and can't be another type.
+- A bucket's entry is a tile of 16 by 16 cells. So `bucket_count()` grows with tiles, and `most_touched` leaves out a tile's own memory.
+- The table never refuses a cell to stay within a budget. You do the comparing.
+- A copy of a table moves its unfinished segments once, which is under 256 KB for each of three.
+- Anyone can choose points that are slow under the default seed. Pass a random one if others choose the points, or if you load their maps.
+
+## Walking, saving and loading
+
+```stet
+import robot/gridtable { Cell, GridTable, Loader, Point, Save }
+
+fn main() {
+  var map = GridTable.new()
+  map.put(Point { x: 3, y: -4 }, Cell { surface: :carpet, dirt: 80 })
+
+  var save = Save.new(map), bytes = List<u8>()
+  loop {
+    step = save.step(map, max_cells: 256, max_buckets: 4)
+    bytes.extend(step.bytes)  // Or write them anywhere.
+    if step.is_finished { break }
+    map.put(Point { x: 3, y: -3 }, Cell {})  // The robot drives on between steps.
+  }
+
+  var loader = Loader.new(seed: 7)
+  loader.add(bytes)
+  Console.print("{loader.finish().size} cells loaded")
+}
+```
+
+| Call | What it does |
+|-|-|
+| `walk.step(map, max_cells, max_buckets)` | Returns the next `cells`, each a `point` and its `cell`, with `buckets_read` and `is_finished`. |
+| `Save.new(map)` | Begins a save, which is a walk whose steps yield bytes. |
+| `save.step(map, max_cells, max_buckets)` | Returns the next `bytes`, with `cell_count`, `buckets_read` and `is_finished`. |
+| `Loader.new(seed)` | Begins a load. The seed is the new table's, and needn't be the old one. |
+| `loader.add(piece)` | Takes the next bytes, cut anywhere. It fails at once if the header is wrong. |
+| `loader.finish()` | Returns the table, or fails with a `LoadError`: `:not_a_save`, `:unknown_version`, `:cut_short` or `:damaged`. |
+
+- **Which cells come.** One that was there at the start comes exactly once, and one first stored later at most once, with its record at that step. After the step that finishes, steps hand over nothing. A walk is a few words that the table knows nothing of, so run as many as you like, and drop any.
+- **Limits.** Both are at least 1. A step may hand over no cells. It goes over `max_buckets` only to read one whole chain, which is never more than `most_touched`.
+- **Finishing.** With no stores, a walk takes at most `size + bucket_count() + 1` steps. With a new cell after each step of one cell, it takes about twice as many steps as it had cells, unless someone who knows the seed keeps storing them just ahead of it.
+- **Another table.** If its seed is different, the step fails with `WrongTable` and changes nothing. If its seed is the same, the walk can't tell, and goes on from where it was, in that table. It keeps its limits and repeats no cell, but you're only sure to get the cells that are in both. So carrying on with a copy is safe.
+- **Loading isn't done in steps.** The loader keeps the bytes, and `finish` checks them and builds the whole table. It takes at most about 20 times their length, and under 1 MB more. The checksum is for accidents, and doesn't stop a forgery.
+
+### The format
+
+Numbers are little-endian. This is version 1.
+
+| Part | Bytes | What they are |
+|-|-|-|
+| Header | 8 | `GRIDSAVE` in ASCII |
+| | 1 | The version |
+| Each run | 2 | Its count of cells, from 1 to 256 |
+| | 4 and 4 | The x and y of its first cell, signed |
+| | 4 for each cell | The surface (0 floor, 1 carpet, 2 obstacle, 3 drop), the dirt, and two bytes of visits |
+| End | 2 | Zero |
+| | 4 | The CRC-32, as in gzip, of all the bytes before it |
+
+A run's cells are in one tile, whose lowest x and y are multiples of 16. Each is one further in x than the last, or after the tile's edge, first in its row at the next y. Runs may come in any order. A save is damaged if a run goes past its tile's last cell, a surface is over 3, a cell is given twice, the checksum is wrong or anything follows it.
+
+So a save takes at most 14 bytes a cell, plus 15. A large full square takes just over 4 at 256 cells a step.
 
 ## The demo
 
@@ -39,6 +103,13 @@ A simulated vacuum explores an endless house, and steers by its own map. It draw
 |-|-|-|-|-|-|
 | 5 million | 0.5 s | 47 MB | 3 buckets | 7 buckets | 0.4 ms |
 | 150 million | 15 s | 1.2 GB | 4 buckets | 8 buckets | 0.9 ms |
+
+With `--save FILE`, it then drives on while it saves, with one step of 256 cells and 4 buckets for each steering decision. An earlier file is only replaced once the new one is whole. The times include those steps and their writes, but not the final sync, which comes after the last decision. `--load FILE` draws and reports a saved map, hashed by `--seed`. If a file can't be read or written, a save is refused or both options are given, it exits with 2.
+
+| Cells | File | Slowest step | Time to load | Memory to load |
+|-|-|-|-|-|
+| 5 million | 23 MB | 0.9 ms | 0.1 s | 80 MB |
+| 150 million | 683 MB | 1.4 ms | 3.7 s | 2.0 GB |
 
 ## Speed
 
@@ -76,18 +147,23 @@ bench/shapes.stet has maps of two million cells that a robot wouldn't make. Befo
 - **The hash** scatters tiles at random. Chains are short by probability only. Someone who knows the seed can choose points that make one long, and `most_touched` will show it. Everyone knows the default, so pass a random seed if others choose the points.
 - **Overflow buckets** come from a pool. A split builds both halves from its own chain's buckets, and those left over are reused before the pool grows. Lines that tiles outgrow are reused too. Each of those pools can reach 256 GB, and the blocks 4 TB, and past that `put` panics.
 - **Segments** hold 4,096 buckets or lines each, and are reserved whole but filled one at a time, so growth moves nothing. Blocks come in segments of 64 KB, which are zeroed whole, so even a tiny table takes about 70 KB once it has a block. Only the directories of segments are ever reallocated. If you copy a table, the copy doesn't keep the reserved space, so each of its three unfinished segments of buckets and lines moves once, when it's first added to. That's under 256 KB each, however large the table is.
+- **A walk** is a cursor in one fixed order of all points: by their tile's hash with its bits reversed, and then by their place in the tile. Each chain is an unbroken range of that order, and a split only cuts a range in two. A step sorts each chain that it reads. A loader stores tiles by their coordinates instead, since in the walk's order they'd pile into one chain under the same seed.
 
 `most_touched` counts buckets and not time. It leaves out the one line or block that holds the cell, or both when a tile outgrows its line, and it doesn't show what it takes to get and zero memory.
 
 ## What's proved, and what's tested
 
-These are proved for every table and seed, and for calls that return. The main claims are in gridtable.stet.
+These are proved for every table and seed, and for calls that return. The main claims are in gridtable.stet, walk.stet and proved.stet.
 - **Lookups.** A new table has no cells. After a `put`, `get` returns that record at that point, and what it returned before at every other. `put` returns what `get` would have, and `size` goes up just when that's none. This covers splits, each form of tile and each change of form, and the remembered blocks.
 - **Splits.** Each tile is in the chain that its hash leads to, exactly once, and in no other. A split leaves each entry in exactly one half, and uses no overflow bucket but its own chain's. No two tiles share a line or a block, and each overflow bucket is either in one chain or spare.
 - **When it splits.** A `put` splits at most one bucket, the next in turn, and does so exactly when the table has too many tiles. Only a tile's first cell adds to that count, so an overwrite never splits.
 - **Other chains.** After a `put`, every chain but its own and the one that's split has the same buckets, with the same contents. A proof can't see addresses, so that they aren't moved in memory is only tested.
 - **`most_touched`** is at least the length of every chain, and no call searches more buckets than that. After a `put`, it's at least the total of the buckets in its own chain, those in the chain that's split, and any others that are new or different. The proof wouldn't see code that read some other bucket without searching it, or wrote back what was there.
 - **Ending.** A `get` never allocates or panics, and neither it nor a `put` can loop forever.
+- **Walks and saves.** Whatever stores come between the steps, no cell comes twice, and a finished one has every cell that was there at the start. Each comes with its record at that step. Beginning one allocates nothing, and each step of an unfinished walk ends, and moves it forward.
+- **A step's limits.** It hands over at most `max_cells`. It lists the entries of as many buckets as it reports, and that's at most `max_buckets`, or else one chain. The proof wouldn't see code that read a bucket in some other way.
+- **Loading.** If a finished save loads, the table has exactly the cells and records that its steps handed over. For any bytes at all, a table that's returned has just the cells of their runs, none of which was given twice, and the bytes end with their checksum. So if some bytes load, they don't once any one of them is changed. That a true save does load is only tested.
+- **A save's size** is at most 14 bytes a cell, plus 15.
 
 These are only tested:
 - `each` visits every cell once, and `survey` counts correctly. The table is compared with a plain Map after each split of six rounds, on generated steps and paths, on points chosen to collide, and in a built program on a path of twenty million cells. Another reads back five million cells in each form of tile.
@@ -95,6 +171,9 @@ These are only tested:
 - A bucket and a line each take 64 bytes of the heap.
 - `most_touched` is no higher than it has to be. The test compares every bucket before and after each insertion.
 - No line is leaked, and chains stay short for squares, rows and lattices of tiles, and for straight runs of cells at 400 spacings. Points that collide under one seed are scattered by another.
-- The vacuum's map matches its house and its path.
+- How many steps a walk takes, with and without stores, and that a step's memory doesn't grow with the table.
+- A true save loads, under any seed and in any pieces, and the table is within a budget. A built program saves and loads four million cells in each form of tile, and a full square takes under 5 bytes a cell.
+- A save that's cut short or has more bytes is refused, and each refusal has the right error. The header and the end are as the format gives. The loader's memory is in proportion to its input, and no input crashes it.
+- The vacuum's map matches its house and its path. The demo's earlier save survives a kill, a power loss or a failing disk.
 
-Only `get` is proved never to panic. Elsewhere, indexes and sums are checked at run time where the compiler can't prove them safe. So are the limits on the pools, which no test reaches. Stet can't declare an alignment or show an address, so it was checked by hand, on x86-64 Linux, that buckets, lines and blocks start on a cache line.
+Only `get` and the parsing of a save are proved never to panic. Elsewhere, indexes and sums are checked at run time where the compiler can't prove them safe. So are the limits on the pools, which no test reaches. Stet can't declare an alignment or show an address, so it was checked by hand, on x86-64 Linux, that buckets, lines and blocks start on a cache line.
