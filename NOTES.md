@@ -1,18 +1,19 @@
 # Notes
 
 ## Open questions about the spec
-- **Must a walk finish soon when the new cells are chosen to delay it?** The ticket says that it finishes if a new cell is stored after every step. It does, since it only moves forward through a finite order. But a table doesn't record when a cell came, so someone who knows the seed can keep storing cells just ahead of a walk that takes one cell a step, for as long as memory lasts. Ruling that out would take a time on every cell.
-- **May a loader keep the whole save until it's checked?** The ticket only asks for memory in proportion to its length. Here the bytes are kept, and the table is built at the end, so both are in memory for a moment.
+- **May a restart leave the count above 1?** The ticket says that it starts afresh, as a new table's does, and that what's done afterwards counts as usual. But a lookup can't change the table, so it can't add to the count. If a chain had three buckets and the count went back to 1, the next lookup there would break rule 5. So a restart goes back to the length of the longest chain that the table has now. That's 1 for a new table and in all of the ticket's cases, but usually 3 or 4 for a large map. Always getting 1 would take a `get` that edits its table, or a count that leaves out lookups.
 
 ## Rules that must always hold
 1. When I look up a cell, I get the last record that I stored there, or nothing if I stored none, at any stage of a round of splits.
 2. A split never loses one of my cells, and never makes two of one.
 3. Storing a cell splits at most one bucket, and that's the next one in turn.
 4. The map never stops to copy itself: storing a cell leaves alone every bucket outside its own chain and the chain that's split. A copy of a table may move its unfinished segments once.
-5. No lookup or insertion has touched more buckets than the table tells me.
+5. No lookup or insertion has touched more buckets than the table tells me, apart from those before I last restarted its count.
 6. A finished walk or save has every cell that the map had when it began exactly once, and no cell twice, whatever was stored or split meanwhile.
 7. Loading gives me exactly the cells and records that were saved, or an error, and never part of a map.
 8. No step of a walk or a save goes beyond its limits, however large the map is, except that it may always read one whole chain.
+9. Restarting the count changes no cell, and nothing that a walk or a save hands over.
+10. A restart takes no longer as the map grows.
 
 ## Other rules that a user would notice
 - Every pair of 32-bit signed coordinates is a valid point. None is reserved to mean "empty".
