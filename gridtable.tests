@@ -285,6 +285,14 @@ test "a survey counts the chains by their length" {
   }
 }
 
+test "the longest chain is known after each insertion, as it grows and is split" (seed: u64) {
+  var map = GridTable.new(seed)
+  for point in mixed_points(seed) + colliding_points(300, seed) {
+    map.put(point, Cell {})
+    expect map.chains.longest() == map.survey().chains_by_length.size
+  }
+}
+
 test "every overflow bucket is either in a chain or spare" (seed: u64) {
   var map = GridTable.new(seed)
   for point in mixed_points(seed) {

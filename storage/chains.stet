@@ -2,6 +2,7 @@
 import ../grid { Key }
 import ./bucket { Bucket, Entry, Link, Slot, copies_in }
 import ./halves { divide }
+import ./lengths { Lengths }
 import ./overflow { Overflow, one_bucket_changes_copies, same_buckets_have_same_copies }
 import ./segments { Segments }
 import ./tiles { Tile }
@@ -10,6 +11,7 @@ pub type Chains {
   pub readonly heads: Segments<Bucket>,
   pub readonly overflow: Overflow,
   pub readonly links: ProofOnly<List<List<Link>>>,  // each chain's overflow buckets, in order
+  lengths: Lengths,
 }
   claim @links.size == @heads.size
   claim every chain, links in @links { @overflow.is_chain(@heads.at(chain), links) }
@@ -95,8 +97,11 @@ pub fn Chains.new() -> Chains {
 
   var heads = Segments<Bucket>.new()
   heads.push(Bucket.empty())
-  Chains { heads, overflow: Overflow.new(), links: proof_only([[]]) }
+  Chains { heads, overflow: Overflow.new(), links: proof_only([[]]), lengths: Lengths.new() }
 }
+
+// Returns the number of buckets in the longest chain, without reading any.
+pub fn Chains.longest(self) -> Int { @lengths.longest() }
 
 pub inline fn Chains.get(self, chain: Size, key: Key) -> Tile? {
   proved require chain < @heads.size
@@ -213,6 +218,12 @@ pub inline fn Chains.add(edit self, chain: Size, key: Key, tile: Tile) -> Bool {
   took_bucket = @overflow.add(edit @heads.at(chain), edit links, key, tile)
   @links = proof_only(@links.with_item_at(chain, links))
   proof other_chains_are_kept(old self, @overflow, chain, links)
+  if took_bucket {
+    length = @overflow.length_from(@heads.at(chain))
+    @lengths.add(length)
+    @lengths.remove(length - 1)
+  }
+
   took_bucket
 }
 
@@ -237,6 +248,11 @@ pub inline fn Chains.split(edit self, chain: Size, moves: fn(Key) -> Bool) -> In
   @heads.push(halves.heads[1])
   @links = proof_only(@links.with_item_at(chain, halves.links[0]) + [halves.links[1]])
   proof other_chains_are_kept(old self, @overflow, chain, (old @links)[chain])
+  if length > 1 {
+    for head in halves.heads { @lengths.add(@overflow.length_from(head)) }
+    @lengths.remove(length)
+  }
+
   length
 }
 

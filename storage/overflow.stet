@@ -105,6 +105,17 @@ pub fn Overflow.at(self, link: Link) -> read Bucket {
   @buckets.at(link)
 }
 
+// Returns the number of buckets in the chain that starts at head.
+pub fn Overflow.length_from(self, head: Bucket) -> Int {
+  var next = head.next(), length = 1
+  while next is some(link) {
+    next = @at(link).next()
+    length += 1
+  }
+
+  length
+}
+
 pub inline fn Overflow.set_tile(edit self, link: Link, slot: Slot, tile: Tile) {
   proved require link < @buckets.size and not @spares.has(link) and slot < @at(link).size()
 
