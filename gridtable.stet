@@ -41,8 +41,8 @@ const dense_average = 24
 pub type GridTable {
   // The number of cells that have a record.
   pub readonly size: Size,
-  // The most buckets that any one `get` or `put` has read or written. A lookup needn't update it,
-  // since it reads one chain, and the `put` that made that chain touched every bucket in it.
+  // The most buckets that any one `get` or `put` has read or written, since any last restart. A
+  // lookup needn't update it, since it reads one chain, and this is never below the longest.
   pub readonly most_touched: Int,
   seed: u64,
   round: Round,
@@ -190,6 +190,10 @@ fn GridTable.put_by_hash(edit self, key: Key, place: Place, cell: Packed) -> Pac
   @most_touched = max(@most_touched, touched)
   replaced
 }
+
+// Makes `most_touched` forget all that's been done so far. As in a new table, it starts at the most
+// that a lookup can touch, which is the longest chain, since a lookup can't raise it later.
+pub fn GridTable.restart_most_touched(edit self) { @most_touched = @chains.longest() }
 
 // Returns the number of buckets, apart from overflow buckets. It starts at 1, and a split adds 1.
 pub fn GridTable.bucket_count(self) -> Size { @chains.heads.size }

@@ -100,6 +100,13 @@ test "a table that's loaded under its old seed is within a steering budget, and 
   expect loaded.size == 40_000 and loaded.most_touched <= 10
 }
 
+test "a loaded table counts the stores that loaded it, until it's restarted" {
+  var loaded = load(save_of(map_of([at(0, 0), at(16, 0), at(32, 0)])))
+  expect loaded.most_touched == 2
+  loaded.restart_most_touched()
+  expect loaded.most_touched == 1
+}
+
 test "the loader's seed is the new table's" {
   var walk = GridTable.new(7).walk()
   expect walk.step(load(sample_save(), seed: 7), 1, 1) succeeds

@@ -29,6 +29,23 @@ test "a save's steps are a walk's" (seed: u64) {
   }
 }
 
+test "restarts change nothing that a walk or a save hands over" {
+  unrestarted = map_of(List.filled_by(each(27, 26, 300), i => at(16 * i, 0)))
+  var map = copy unrestarted, is_finished = false
+  var walk = map.walk(), plain_walk = unrestarted.walk()
+  var save = Save.new(map), plain_save = Save.new(unrestarted)
+  while not is_finished {
+    walked = walk.step(map, 1, 1)
+    map.restart_most_touched()
+    saved = save.step(map, 1, 1)
+    map.restart_most_touched()
+
+    expect walked == plain_walk.step(unrestarted, 1, 1)
+    expect saved == plain_save.step(unrestarted, 1, 1)
+    is_finished = walked.is_finished and saved.is_finished
+  }
+}
+
 test "no map takes over 16 bytes a cell, at any limit" {
   gap = each(1, 2, 7, 17)
   map = map_of(List.filled_by(900, i => at(i % 30 * gap, i / 30 * gap)))

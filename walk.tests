@@ -118,6 +118,7 @@ type Turn =
   | put(Near, Near, Cell)
   | row(Near, Cell)
   | patch(Near, Near, Cell)
+  | restart
   | begin(Walker)
   | advance(Walker, SmallLimit, SmallLimit)
 
@@ -133,6 +134,7 @@ test "several walks at once keep their promises, between any stores" (
       :put(x, y, cell) => map.put(at(x, y), cell)
       :row(y, cell) => for x in -320..320 by 7 { map.put(at(x, 4 * y), cell) }
       :patch(x, y, cell) => for i in 0..36 { map.put(at(x + i % 6, y + i / 6), cell) }
+      :restart => map.restart_most_touched()
       :begin(walker) => walkers[walker] = Watched.begin(map)
       :advance(walker, cells, buckets) => walkers[walker].step(map, cells, buckets)
     }

@@ -31,9 +31,11 @@ fn save_and_load(gap: Int, grows: Bool, max_bytes_per_cell: Int) {
   }
 
   check(bytes <= max_bytes_per_cell * cells, "the size of the save")
-  loaded = loader.finish()
+  var loaded = loader.finish()
   check(loaded.size == cells and (grows or cells == side * side), "the number of cells")
   check(loaded.most_touched <= 12, "the loaded table's worst operation")
+  loaded.restart_most_touched()
+  check(loaded.most_touched == loaded.survey().chains_by_length.size, "the restarted count")
   loaded.each((point, cell) => check(map.get(point) == cell, "a loaded cell"))
   map.each((point, cell) => check(point.y < 0 or loaded.get(point) == cell, "a saved cell"))
 }
