@@ -7,6 +7,7 @@ pub module
 
 part walk, proofs/walk
 
+import cost
 import ./grid {
   Key, Packed, Place, blank, is_corner, key_of, pack, place_of, point_of, times_listed, unpack,
 }
@@ -193,7 +194,23 @@ fn GridTable.put_by_hash(edit self, key: Key, place: Place, cell: Packed) -> Pac
 
 // Makes `most_touched` forget all that's been done so far. As in a new table, it starts at the most
 // that a lookup can touch, which is the longest chain, since a lookup can't raise it later.
-pub fn GridTable.restart_most_touched(edit self) { @most_touched = @chains.longest() }
+pub fn GridTable.restart_most_touched(edit self) {
+  // Only the count changes.
+  claim identical(self, GridTable { ..old self, most_touched: @most_touched })
+  claim every point: Point { @get(point) == (old self).get(point) }
+
+  // It's as low as it can be and still cover every chain, so nothing earlier is left in it.
+  claim any chain in 0..@bucket_count() { @chains.length(chain) == @most_touched }
+  claim @most_touched <= old @most_touched
+
+  // Its work doesn't depend on the table.
+  claim cost.steps() <= 1
+  claim never allocates
+  claim never frees
+  claim never panics
+
+  @most_touched = @chains.longest()
+}
 
 // Returns the number of buckets, apart from overflow buckets. It starts at 1, and a split adds 1.
 pub fn GridTable.bucket_count(self) -> Size { @chains.heads.size }

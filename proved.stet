@@ -3,7 +3,7 @@ import ./gridtable { Cell, GridTable, Limit, Loader, Located, Point, Save, Walk 
 import ./grid { times_listed }
 import ./save_format { gives, runs_of }
 
-pub type Turn = store(Point, Cell) | step(Limit, Limit)
+pub type Turn = store(Point, Cell) | restart | step(Limit, Limit)
 
 spec fn has_point(cells: [Located], point: Point) -> Bool {
   any located in cells { located.point == point }
@@ -28,7 +28,7 @@ spec fn is_on_course(walk: Walk, cells: [Located], at_start: GridTable, map: Gri
     }
 }
 
-// Begins a walk, and takes any steps and stores. Returns what came, and whether it finished.
+// Begins a walk, and takes any turns. Returns what came, and whether it finished.
 pub fn walk_between_stores(edit map: GridTable, turns: [Turn]) -> (List<Located>, Bool) {
   claim succeeds and has_no_point_twice(result.0)
   claim succeeds and every point: Point {
@@ -41,6 +41,7 @@ pub fn walk_between_stores(edit map: GridTable, turns: [Turn]) -> (List<Located>
 
     match turn {
       :store(point, cell) => map.put(point, cell)
+      :restart => map.restart_most_touched()
       :step(max_cells, max_buckets) => {
         spec before = walk
         step = walk.step(map, max_cells, max_buckets)
@@ -76,6 +77,7 @@ pub fn save_between_stores(
 
     match turn {
       :store(point, cell) => map.put(point, cell)
+      :restart => map.restart_most_touched()
       :step(max_cells, max_buckets) => {
         spec before = save
         step = save.step(map, max_cells, max_buckets)

@@ -22,6 +22,16 @@ pub type Chains {
     }
   }
   claim @links.sum(links => links.size) + @overflow.spare == @overflow.buckets.size
+  claim are_counted(@links, @lengths)
+
+// Whether the counts are right for every length of chain that has overflow.
+spec fn are_counted(chains: [List<Link>], lengths: Lengths) -> Bool {
+  opaque
+
+  every length: Int {
+    length < 2 or lengths.count(length) == chains.count(links => 1 + links.size == length)
+  }
+}
 
 // How many times a chain holds an entry.
 pub spec fn Chains.copies(self, chain: Int, entry: Entry) -> Int {
@@ -101,7 +111,15 @@ pub fn Chains.new() -> Chains {
 }
 
 // Returns the number of buckets in the longest chain, without reading any.
-pub fn Chains.longest(self) -> Int { @lengths.longest() }
+pub fn Chains.longest(self) -> Int {
+  claim every chain in 0..@heads.size { @length(chain) <= result } by {
+    prove @length(chain) == 1 or @lengths.count(@length(chain)) > 0
+  }
+
+  claim result == 1 or any chain in 0..@heads.size { @length(chain) == result }
+
+  @lengths.longest()
+}
 
 pub inline fn Chains.get(self, chain: Size, key: Key) -> Tile? {
   proved require chain < @heads.size
@@ -219,7 +237,7 @@ pub inline fn Chains.add(edit self, chain: Size, key: Key, tile: Tile) -> Bool {
   @links = proof_only(@links.with_item_at(chain, links))
   proof other_chains_are_kept(old self, @overflow, chain, links)
   if took_bucket {
-    length = @overflow.length_from(@heads.at(chain))
+    length = @overflow.length_from(@heads.at(chain), links)
     @lengths.add(length)
     @lengths.remove(length - 1)
   }
@@ -249,7 +267,8 @@ pub inline fn Chains.split(edit self, chain: Size, moves: fn(Key) -> Bool) -> In
   @links = proof_only(@links.with_item_at(chain, halves.links[0]) + [halves.links[1]])
   proof other_chains_are_kept(old self, @overflow, chain, (old @links)[chain])
   if length > 1 {
-    for head in halves.heads { @lengths.add(@overflow.length_from(head)) }
+    @lengths.add(@overflow.length_from(halves.heads[0], halves.links[0]))
+    @lengths.add(@overflow.length_from(halves.heads[1], halves.links[1]))
     @lengths.remove(length)
   }
 

@@ -106,9 +106,17 @@ pub fn Overflow.at(self, link: Link) -> read Bucket {
 }
 
 // Returns the number of buckets in the chain that starts at head.
-pub fn Overflow.length_from(self, head: Bucket) -> Int {
+pub fn Overflow.length_from(self, head: Bucket, links: ProofOnly<List<Link>>) -> Int {
+  proved require @is_chain(head, links)
+
+  claim result == 1 + links.size
+
   var next = head.next(), length = 1
+  spec full_length = 1 + links.size
   while next is some(link) {
+    invariant 1 <= length <= 1 + links.size and next == links.get(length - 1)
+    decreases full_length - length
+
     next = @at(link).next()
     length += 1
   }
