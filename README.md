@@ -23,7 +23,8 @@ A `Point` is any two i32s. A `Cell` has a `surface` (`:floor`, `:carpet`, `:obst
 | `GridTable.new(seed = 0)` | Makes an empty table. The seed chooses the hash. |
 | `put(point, cell)` | Stores a record, and returns the one that it replaced, if any. |
 | `get(point)` | Returns the last record stored there, or none. |
-| `most_touched` | The most buckets that any one `get` or `put` has read or written. |
+| `most_touched` | The most buckets that any one `get` or `put` has read or written, since the table was made or its count was restarted. A loaded table's includes the stores that loaded it. |
+| `restart_most_touched()` | Starts that count afresh, to measure one run by itself. It takes a few nanoseconds at any size, and changes nothing else, so walks and saves carry on. A copy has its own count. |
 | `size`, `bucket_count()` | The number of cells, and of buckets apart from overflow. |
 | `each(visit)` | Calls `visit(point, cell)` for every cell. It reads the whole table. |
 | `survey()` | Counts chains by length, overflow buckets, and the bytes of buckets and cells together, without the unused room in segments. It reads the whole table. |
@@ -33,6 +34,7 @@ Its limits:
 - A cell can be overwritten, but not removed. Its record is these four bytes, and can't be another type.
 - A bucket's entry is a tile of 16 by 16 cells. So `bucket_count()` grows with tiles, and `most_touched` leaves out a tile's own memory.
 - The table never refuses a cell to stay within a budget. You do the comparing.
+- A restart doesn't always go back to 1. A lookup can't raise the count, so it starts at the most that one could touch, which is the table's longest chain. That's 1 if no bucket has overflowed, as in a new table. A full square of five million cells goes from 7 to 3.
 - A copy of a table moves its unfinished segments once, which is under 256 KB for each of three.
 - Anyone can choose points that are slow under the default seed. Pass a random one if others choose the points, or if you load their maps.
 
@@ -72,6 +74,7 @@ fn main() {
 - **Limits.** Both are at least 1. A step may hand over no cells. It goes over `max_buckets` only to read one whole chain, which is never more than `most_touched`.
 - **Finishing.** With no stores, a walk takes at most `size + bucket_count() + 1` steps. With a new cell after each step of one cell, it takes about twice as many steps as it had cells, unless someone who knows the seed keeps storing them just ahead of it.
 - **Another table.** If its seed is different, the step fails with `WrongTable` and changes nothing. If its seed is the same, the walk can't tell, and goes on from where it was, in that table. It keeps its limits and repeats no cell, but you're only sure to get the cells that are in both. So carrying on with a copy is safe.
+- **Walking into a new table.** Give the new one another seed. Under the same seed, the cells come in an order that piles them into a few chains. For a full square of five million cells, the new table's worst operation was 66 buckets with the same seed, and 7 with another. A loader is safe with either.
 - **Loading isn't done in steps.** The loader keeps the bytes, and `finish` checks them and builds the whole table. It takes at most about 20 times their length, and under 1 MB more. The checksum is for accidents, and doesn't stop a forgery.
 
 ### The format
@@ -146,6 +149,7 @@ bench/shapes.stet has maps of two million cells that a robot wouldn't make. Befo
 - **Recent blocks** are remembered in 64 slots, so most of a robot's operations touch no bucket.
 - **The hash** scatters tiles at random. Chains are short by probability only. Someone who knows the seed can choose points that make one long, and `most_touched` will show it. Everyone knows the default, so pass a random seed if others choose the points.
 - **Overflow buckets** come from a pool. A split builds both halves from its own chain's buckets, and those left over are reused before the pool grows. Lines that tiles outgrow are reused too. Each of those pools can reach 256 GB, and the blocks 4 TB, and past that `put` panics.
+- **Chains are counted by their length** whenever one takes another bucket or is split, so a restart knows the longest without reading any.
 - **Segments** hold 4,096 buckets or lines each, and are reserved whole but filled one at a time, so growth moves nothing. Blocks come in segments of 64 KB, which are zeroed whole, so even a tiny table takes about 70 KB once it has a block. Only the directories of segments are ever reallocated. If you copy a table, the copy doesn't keep the reserved space, so each of its three unfinished segments of buckets and lines moves once, when it's first added to. That's under 256 KB each, however large the table is.
 - **A walk** is a cursor in one fixed order of all points: by their tile's hash with its bits reversed, and then by their place in the tile. Each chain is an unbroken range of that order, and a split only cuts a range in two. A step sorts each chain that it reads. A loader stores tiles by their coordinates instead, since in the walk's order they'd pile into one chain under the same seed.
 
@@ -159,15 +163,16 @@ These are proved for every table and seed, and for calls that return. The main c
 - **When it splits.** A `put` splits at most one bucket, the next in turn, and does so exactly when the table has too many tiles. Only a tile's first cell adds to that count, so an overwrite never splits.
 - **Other chains.** After a `put`, every chain but its own and the one that's split has the same buckets, with the same contents. A proof can't see addresses, so that they aren't moved in memory is only tested.
 - **`most_touched`** is at least the length of every chain, and no call searches more buckets than that. After a `put`, it's at least the total of the buckets in its own chain, those in the chain that's split, and any others that are new or different. The proof wouldn't see code that read some other bucket without searching it, or wrote back what was there.
+- **A restart** changes nothing in the table but `most_touched`, which becomes exactly the length of the longest chain. Its work has a fixed limit, and it never allocates, frees or panics. That a walk's or a save's steps are then the very same as without it is only tested.
 - **Ending.** A `get` never allocates or panics, and neither it nor a `put` can loop forever.
-- **Walks and saves.** Whatever stores come between the steps, no cell comes twice, and a finished one has every cell that was there at the start. Each comes with its record at that step. Beginning one allocates nothing, and each step of an unfinished walk ends, and moves it forward.
+- **Walks and saves.** Whatever stores and restarts come between the steps, no cell comes twice, and a finished one has every cell that was there at the start. Each comes with its record at that step. Beginning one allocates nothing, and each step of an unfinished walk ends, and moves it forward.
 - **A step's limits.** It hands over at most `max_cells`. It lists the entries of as many buckets as it reports, and that's at most `max_buckets`, or else one chain. The proof wouldn't see code that read a bucket in some other way.
 - **Loading.** If a finished save loads, the table has exactly the cells and records that its steps handed over. For any bytes at all, a table that's returned has just the cells of their runs, none of which was given twice, and the bytes end with their checksum. So if some bytes load, they don't once any one of them is changed. That a true save does load is only tested.
 - **A save's size** is at most 14 bytes a cell, plus 15.
 
 These are only tested:
 - `each` visits every cell once, and `survey` counts correctly. The table is compared with a plain Map after each split of six rounds, on generated steps and paths, on points chosen to collide, and in a built program on a path of twenty million cells. Another reads back five million cells in each form of tile.
-- Growth moves nothing. The test watches the heap on each `put` up to 160,000 tiles, and allows only the segments that the table goes on to fill, and their directories. An overwrite asks for no memory. A copy moves each unfinished segment once.
+- Growth moves nothing. The test watches the heap on each `put` up to 160,000 tiles, and allows only the segments that the table goes on to fill, and 4 KB for their directories and the counts of chains. An overwrite asks for no memory. A copy moves each unfinished segment once.
 - A bucket and a line each take 64 bytes of the heap.
 - `most_touched` is no higher than it has to be. The test compares every bucket before and after each insertion.
 - No line is leaked, and chains stay short for squares, rows and lattices of tiles, and for straight runs of cells at 400 spacings. Points that collide under one seed are scattered by another.
@@ -176,4 +181,4 @@ These are only tested:
 - A save that's cut short or has more bytes is refused, and each refusal has the right error. The header and the end are as the format gives. The loader's memory is in proportion to its input, and no input crashes it.
 - The vacuum's map matches its house and its path. The demo's earlier save survives a kill, a power loss or a failing disk.
 
-Only `get` and the parsing of a save are proved never to panic. Elsewhere, indexes and sums are checked at run time where the compiler can't prove them safe. So are the limits on the pools, which no test reaches. Stet can't declare an alignment or show an address, so it was checked by hand, on x86-64 Linux, that buckets, lines and blocks start on a cache line.
+Only `get`, a restart and the parsing of a save are proved never to panic. Elsewhere, indexes and sums are checked at run time where the compiler can't prove them safe. So are the limits on the pools, which no test reaches. Stet can't declare an alignment or show an address, so it was checked by hand, on x86-64 Linux, that buckets, lines and blocks start on a cache line.

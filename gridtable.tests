@@ -411,7 +411,7 @@ fn points_of_every_form(tiles: Size) -> List<Point> {
 
 const segment_bytes = 256 * 1024
 const block_segment_bytes = 64 * 1024
-const directory_bytes = 4096  // all that the four directories ask for, at these sizes
+const directory_bytes = 4096  // for the four directories and the counts of chains, at these sizes
 
 // A bucket can't be moved or copied without asking for memory to put it in. So this watches the
 // heap, which also holds `bucket_bytes` to what's really taken.
