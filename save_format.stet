@@ -46,6 +46,7 @@ pub fn write_cells(edit bytes: List<u8>, cells: [Located]) {
 
   var start = 0
   while start < cells.size {
+    // The bytes that have been added give just the cells before `start`.
     invariant 0 <= start <= cells.size and has_added(old bytes, bytes, cells[..start])
 
     end = start + first_run_size(cells[start..])

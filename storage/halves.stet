@@ -69,6 +69,8 @@ pub inline fn divide(
   loop {
     invariant 1 <= length <= 1 + links.size and source.next() == links.get(length - 1)
     invariant halves.are_built_from(links[..length - 1], old overflow, overflow)
+
+    // What's been dealt fits in the buckets that have been released, so no other is needed.
     invariant halves.load(overflow, 0) + halves.load(overflow, 1) <= slots_per_bucket * (length - 1)
     invariant every entry: Entry {
       side = Int(moves(entry.key))
