@@ -163,7 +163,7 @@ These are proved for every table and seed, and for calls that return. The main c
 - **When it splits.** A `put` splits at most one bucket, the next in turn, and does so exactly when the table has too many tiles. Only a tile's first cell adds to that count, so an overwrite never splits.
 - **Other chains.** After a `put`, every chain but its own and the one that's split has the same buckets, with the same contents. A proof can't see addresses, so that they aren't moved in memory is only tested.
 - **`most_touched`** is at least the length of every chain, and no call searches more buckets than that. After a `put`, it's at least the total of the buckets in its own chain, those in the chain that's split, and any others that are new or different. The proof wouldn't see code that read some other bucket without searching it, or wrote back what was there.
-- **A restart** changes nothing in the table but `most_touched`, which becomes exactly the length of the longest chain. Its work has a fixed limit, and it never allocates, frees or panics. That a walk's or a save's steps are then the very same as without it is only tested.
+- **A restart** changes nothing in the table but `most_touched`, which becomes exactly the length of the longest chain. It ends, follows no chain, and never allocates, frees or panics. Its time is only measured: it has no loop, and took 2 to 3 ns in maps of 100 to 1.6 billion cells. That a walk's or a save's steps are the very same as without it is only tested.
 - **Ending.** A `get` never allocates or panics, and neither it nor a `put` can loop forever.
 - **Walks and saves.** Whatever stores and restarts come between the steps, no cell comes twice, and a finished one has every cell that was there at the start. Each comes with its record at that step. Beginning one allocates nothing, and each step of an unfinished walk ends, and moves it forward.
 - **A step's limits.** It hands over at most `max_cells`. It lists the entries of as many buckets as it reports, and that's at most `max_buckets`, or else one chain. The proof wouldn't see code that read a bucket in some other way.

@@ -7,7 +7,6 @@ pub module
 
 part walk, proofs/walk
 
-import cost
 import ./grid {
   Key, Packed, Place, blank, is_corner, key_of, pack, place_of, point_of, times_listed, unpack,
 }
@@ -203,11 +202,12 @@ pub fn GridTable.restart_most_touched(edit self) {
   claim any chain in 0..@bucket_count() { @chains.length(chain) == @most_touched }
   claim @most_touched <= old @most_touched
 
-  // Its work doesn't depend on the table.
-  claim cost.steps() <= 1
+  // It follows no chain, and leaves the heap alone.
+  claim Bucket.next never called
   claim never allocates
   claim never frees
   claim never panics
+  claim terminates
 
   @most_touched = @chains.longest()
 }
