@@ -162,13 +162,16 @@ These are proved for every table and seed, and for calls that return. The main c
 - **Splits.** Each tile is in the chain that its hash leads to, exactly once, and in no other. A split leaves each entry in exactly one half, and uses no overflow bucket but its own chain's. No two tiles share a line or a block, and each overflow bucket is either in one chain or spare.
 - **When it splits.** A `put` splits at most one bucket, the next in turn, and does so exactly when the table has too many tiles. Only a tile's first cell adds to that count, so an overwrite never splits.
 - **Other chains.** After a `put`, every chain but its own and the one that's split has the same buckets, with the same contents. A proof can't see addresses, so that they aren't moved in memory is only tested.
-- **`most_touched`** is at least the length of every chain, and no call searches more buckets than that. After a `put`, it's at least the total of the buckets in its own chain, those in the chain that's split, and any others that are new or different. The proof wouldn't see code that read some other bucket without searching it, or wrote back what was there.
-- **A restart** changes nothing in the table but `most_touched`, which becomes exactly the length of the longest chain. It ends, follows no chain, and never allocates, frees or panics. Its time is only measured: it has no loop, and took 2 to 3 ns in maps of 100 to 1.6 billion cells. That a walk's or a save's steps are the very same as without it is only tested.
-- **Ending.** A `get` never allocates or panics, and neither it nor a `put` can loop forever.
-- **Walks and saves.** Whatever stores and restarts come between the steps, no cell comes twice, and a finished one has every cell that was there at the start. Each comes with its record at that step. Beginning one allocates nothing, and each step of an unfinished walk ends, and moves it forward.
-- **A step's limits.** It hands over at most `max_cells`. It lists the entries of as many buckets as it reports, and that's at most `max_buckets`, or else one chain. The proof wouldn't see code that read a bucket in some other way.
-- **Loading.** If a finished save loads, the table has exactly the cells and records that its steps handed over. For any bytes at all, a table that's returned has just the cells of their runs, none of which was given twice, and the bytes end with their checksum. So if some bytes load, they don't once any one of them is changed. That a true save does load is only tested.
+- **`most_touched`** is at least the length of every chain, and no `get` or `put` searches more buckets than it says. After a `put`, it also covers that call's own chain, the chain that it split and any other bucket that it added or changed, all counted together.
+- **A restart** changes nothing in the table but `most_touched`, which becomes exactly the length of the longest chain. It follows no chain, and never allocates or frees memory. That it takes no longer as the map grows is only measured: it has no loop, and took 2 to 3 ns in maps of 100 to 1.6 billion cells. That each step of a walk or a save is the same as with no restarts is only tested.
+- **Ending.** No `get`, `put`, restart, step or `loader.finish()` can loop forever. A `get` never allocates.
+- **Walks and saves.** As long as you keep to one table, whatever stores and restarts come between the steps, no cell comes twice, and a finished one has every cell that was there at the start. Each cell comes with its record at that step. Beginning one allocates nothing. That it finishes in a reasonable number of steps is only tested.
+- **A step's limits.** It hands over at most `max_cells`. It reads as many buckets as it reports, and that's at most `max_buckets`, or else one chain.
+- **Loading.** If a finished save loads, the table has exactly the cells and records that its steps handed over. That it does load is only tested.
+- **Damaged saves.** Bytes never load if their checksum is wrong, or if they give two valid records for one cell. So a save that loads is refused once any one byte is changed. Every other refusal is only tested.
 - **A save's size** is at most 14 bytes a cell, plus 15.
+
+The proofs about `most_touched` and a step's limits count the buckets that are searched, listed or changed. They wouldn't see code that read a bucket in some other way, or wrote back what was there.
 
 These are only tested:
 - `each` visits every cell once, and `survey` counts correctly. The table is compared with a plain Map after each split of six rounds, on generated steps and paths, on points chosen to collide, and in a built program on a path of twenty million cells. Another reads back five million cells in each form of tile.
@@ -178,7 +181,8 @@ These are only tested:
 - No line is leaked, and chains stay short for squares, rows and lattices of tiles, and for straight runs of cells at 400 spacings. Points that collide under one seed are scattered by another.
 - How many steps a walk takes, with and without stores, and that a step's memory doesn't grow with the table.
 - A true save loads, under any seed and in any pieces, and the table is within a budget. A built program saves and loads four million cells in each form of tile, and a full square takes under 5 bytes a cell.
-- A save that's cut short or has more bytes is refused, and each refusal has the right error. The header and the end are as the format gives. The loader's memory is in proportion to its input, and no input crashes it.
+- A save's header, its end and the order of a run's cells are as the format gives.
+- A save is refused, with the right error, if it's cut short or has more bytes, a wrong header or version, a surface over 3 or a run that goes past its tile. The loader's memory is in proportion to its input, and no input crashes it.
 - The vacuum's map matches its house and its path. The demo's earlier save survives a kill, a power loss or a failing disk.
 
-Only `get`, a restart and the parsing of a save are proved never to panic. Elsewhere, indexes and sums are checked at run time where the compiler can't prove them safe. So are the limits on the pools, which no test reaches. Stet can't declare an alignment or show an address, so it was checked by hand, on x86-64 Linux, that buckets, lines and blocks start on a cache line.
+A `get` and a restart are proved never to panic. So is parsing a save, but not building its table. In `put`, steps and all the rest, indexes and sums are checked at run time where the compiler can't prove them safe. So are the limits on the pools, which no test reaches. Stet can't declare an alignment or show an address, so it was checked by hand, on x86-64 Linux, that buckets, lines and blocks start on a cache line.
