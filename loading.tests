@@ -1,13 +1,7 @@
 import crc
 import sim
 import ./gridtable { Cell, Point, Save }
-import ./samples { at, map_of, sample_map, sample_save, save_of, square }
-
-fn load(bytes: [u8], seed: u64 = 0, piece_size: Int = 4096) -> GridTable {
-  var loader = Loader.new(seed)
-  for piece in bytes.chunks(piece_size) { loader.add(piece) }
-  loader.finish()
-}
+import ./samples { at, load, map_of, sample_map, sample_save, save_of, square }
 
 fn cells_of(map: GridTable) -> Map<Point, Cell> {
   var cells = Map<Point, Cell>()

@@ -1,6 +1,6 @@
 // Maps and saves that the tests of saving and loading share.
 import codec
-import ./gridtable { Cell, GridTable, Point, Save, Surface }
+import ./gridtable { Cell, GridTable, Loader, Point, Save, Surface }
 
 pub fn at(x: Int, y: Int) -> Point { Point { x: i32(x), y: i32(y) } }
 
@@ -19,12 +19,29 @@ pub fn square(low: Int, side: Int) -> List<Point> {
 }
 
 pub fn save_of(map: GridTable, max_cells: Int = 256, max_buckets: Int = 4) -> List<u8> {
-  var save = Save.new(map), bytes = List<u8>()
+  var save = Save.new(map)
+  rest_of(edit save, map, max_cells, max_buckets)
+}
+
+// Finishes a save with no stores meanwhile, and returns the bytes that were still to come.
+pub fn rest_of(
+  edit save: Save,
+  map: GridTable,
+  max_cells: Int = 256,
+  max_buckets: Int = 4,
+) -> List<u8> {
+  var bytes = List<u8>()
   loop {
     step = save.step(map, max_cells, max_buckets)
     bytes.extend(step.bytes)
     if step.is_finished { return bytes }
   }
+}
+
+pub fn load(bytes: [u8], seed: u64 = 0, piece_size: Int = 4096) -> GridTable {
+  var loader = Loader.new(seed)
+  for piece in bytes.chunks(piece_size) { loader.add(piece) }
+  loader.finish()
 }
 
 // Its first run goes on from the end of one row of a tile to the start of the next.

@@ -1,5 +1,5 @@
 import ./gridtable { Cell }
-import ./samples { at, map_of, sample_map, sample_save, save_of, square }
+import ./samples { at, load, map_of, rest_of, sample_map, sample_save, save_of, square }
 
 test "a save has the bytes that the format gives" { expect save_of(sample_map()) == sample_save() }
 
@@ -61,4 +61,28 @@ test "a step that's given the wrong table leaves the save as it was" {
   var save = Save.new(sample_map())
   expect save.step(GridTable.new(1), 9, 9) fails WrongTable {}
   expect save.step(sample_map(), 9, 9).bytes == sample_save()
+}
+
+test "a save refuses a table with fewer cells than it began on, and can then go on with its own" {
+  points = square(0, 100)
+  map = map_of(points)
+  var save = Save.new(map), bytes = List<u8>()
+  for _ in 0..10 { bytes.extend(save.step(map, 256, 4).bytes) }
+  expect save.step(GridTable.new(), 256, 4) fails WrongTable {}
+  expect save.step(map_of(points[..9999]), 256, 4) fails WrongTable {}
+
+  bytes.extend(rest_of(edit save, map))
+  expect bytes == save_of(map) and load(bytes).size == 10_000
+}
+
+test "a save can be finished on a copy that its own table has outgrown" {
+  points = square(0, 100)
+  var map = map_of(points)
+  var save = Save.new(map), bytes = List<u8>()
+  copied = copy map
+  map.put(at(500, 500), Cell {})
+  for _ in 0..10 { bytes.extend(save.step(map, 256, 4).bytes) }
+
+  loaded = load(bytes + rest_of(edit save, copied))
+  expect points.all(point => loaded.get(point) == map.get(point))
 }

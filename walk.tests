@@ -171,3 +171,16 @@ test "a walk goes on from its position in any table with the same seed" {
   watched.at_start.retain(point => small.get(point) is not none)
   watched.finish(small, 1, 1)
 }
+
+test "a walk refuses a table with fewer cells than it began on, and can then go on with its own" {
+  var map = GridTable.new()
+  for i in 0..9999 { map.put(at(i % 100, i / 100), Cell {}) }
+  all_but_one = copy map
+  map.put(at(99, 99), Cell {})
+
+  var watched = Watched.begin(map)
+  for _ in 0..each(0, 10) { watched.step(map, 256, 4) }
+  expect watched.walk.step(GridTable.new(), 256, 4) fails WrongTable {}
+  expect watched.walk.step(all_but_one, 256, 4) fails WrongTable {}
+  watched.finish(map, 256, 4)
+}
