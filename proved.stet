@@ -109,6 +109,28 @@ pub fn save_and_load(edit map: GridTable, turns: [Turn], seed: u64) -> (Save, Gr
   if is_finished { (save, loader.finish()) } else { none }
 }
 
+// Begins a walk and a save on one table, and tries steps of both on any tables at all. Returns how
+// many of the two then take a step on the last.
+pub fn step_on_any_tables(
+  original: GridTable,
+  earlier: [(GridTable, Limit, Limit)],
+  last: GridTable,
+  limits: (Limit, Limit),
+) -> Int {
+  claim result == if last.has_same_hash(original) and last.size >= original.size { 2 } else { 0 }
+
+  var walk = original.walk(), save = Save.new(original)
+  for (map, max_cells, max_buckets) in earlier {
+    _ = walk.step(map, max_cells, max_buckets) catch _ {}
+    _ = save.step(map, max_cells, max_buckets) catch _ {}
+  }
+
+  var taken = 2
+  _ = walk.step(last, limits.0, limits.1) catch _ { taken -= 1 }
+  _ = save.step(last, limits.0, limits.1) catch _ { taken -= 1 }
+  taken
+}
+
 proof fn a_step_has_each_point_once(map: GridTable, before: Walk, after: Walk, cells: [Located]) {
   require after.has_handed_over(before, map, cells)
 

@@ -31,6 +31,8 @@ pub fn GridTable.walk(self) -> Walk {
   Walk { seed: @seed, next: (0, 0, 0) }
 }
 
+pub spec fn GridTable.has_same_hash(self, other: GridTable) -> Bool { @seed == other.seed }
+
 pub spec fn Walk.is_for(self, map: GridTable) -> Bool { @seed == map.seed }
 
 pub spec fn Walk.has_finished(self) -> Bool { @next is none }
