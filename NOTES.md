@@ -14,10 +14,12 @@
 8. No step of a walk or a save goes beyond its limits, however large the map is, except that it may always read one whole chain.
 9. Restarting the count changes no cell, and nothing that a walk or a save hands over.
 10. A restart takes no longer as the map grows.
+11. No step of a walk or a save succeeds on a table with fewer cells than the one that it began on had then.
 
 ## Other rules that a user would notice
 - Every pair of 32-bit signed coordinates is a valid point. None is reserved to mean "empty".
 - Overwriting a cell never splits a bucket, and nor does adding one to a tile that has others.
 - A save's first step yields its header even if it has no cells, and steps after its last yield no bytes.
+- A wrong table is refused even after the walk or the save has finished.
 - Every shorter beginning of a save is "cut short", even one of no bytes. A changed byte may give any of the four errors.
 - When the demo can't save or load, it prints nothing on standard output.

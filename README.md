@@ -73,7 +73,7 @@ fn main() {
 - **Which cells come.** One that was there at the start comes exactly once, and one first stored later at most once, with its record at that step. After the step that finishes, steps hand over nothing. A walk is a few words that the table knows nothing of, so run as many as you like, and drop any.
 - **Limits.** Both are at least 1. A step may hand over no cells. It goes over `max_buckets` only to read one whole chain, which is never more than `most_touched`.
 - **Finishing.** With no stores, a walk takes at most `size + bucket_count() + 1` steps. With a new cell after each step of one cell, it takes about twice as many steps as it had cells, unless someone who knows the seed keeps storing them just ahead of it.
-- **Another table.** If its seed is different, the step fails with `WrongTable` and changes nothing. If its seed is the same, the walk can't tell, and goes on from where it was, in that table. It keeps its limits and repeats no cell, but you're only sure to get the cells that are in both. So carrying on with a copy is safe.
+- **Another table.** If its seed is different, or it has fewer cells than the original had when the walk began, the step fails with `WrongTable` and changes nothing. Another table with the same seed and at least that many cells may go unnoticed, so give a new map a new seed. Otherwise the walk goes on from where it was, in that table. It keeps its limits and repeats no cell, but you're only sure to get the cells that are in both. Carrying on with a copy that was made since the walk began is safe.
 - **Walking into a new table.** Give the new one another seed. Under the same seed, the cells come in an order that piles them into a few chains. For a full square of five million cells, the new table's worst operation was 66 buckets with the same seed, and 7 with another. A loader is safe with either.
 - **Loading isn't done in steps.** The loader keeps the bytes, and `finish` checks them and builds the whole table. It takes at most about 20 times their length, and under 1 MB more. The checksum is for accidents, and doesn't stop a forgery.
 
@@ -166,6 +166,7 @@ These are proved for every table and seed, and for calls that return. The main c
 - **A restart** changes nothing in the table but `most_touched`, which becomes exactly the length of the longest chain. It follows no chain, and never allocates or frees memory. That it takes no longer as the map grows is only measured: it has no loop, and took 2 to 3 ns in maps of 100 to 1.6 billion cells. That each step of a walk or a save is the same as with no restarts is only tested.
 - **Ending.** No `get`, `put`, restart, step or `loader.finish()` can loop forever. A `get` never allocates.
 - **Walks and saves.** As long as you keep to one table, whatever stores and restarts come between the steps, no cell comes twice, and a finished one has every cell that was there at the start. Each cell comes with its record at that step. Beginning one allocates nothing. That it finishes in a reasonable number of steps is only tested.
+- **Another table.** A step is refused exactly when its table has another hash, or fewer cells than the original had at the beginning, whatever tables the earlier steps were given. A refusal leaves the walk or the save as it was.
 - **A step's limits.** It hands over at most `max_cells`. It reads as many buckets as it reports, and that's at most `max_buckets`, or else one chain.
 - **Loading.** If a finished save loads, the table has exactly the cells and records that its steps handed over. That it does load is only tested.
 - **Damaged saves.** Bytes never load if their checksum is wrong, or if they give two valid records for one cell. So a save that loads is refused once any one byte is changed. Every other refusal is only tested.

@@ -40,6 +40,7 @@ pub fn Save.step(edit self, map: GridTable, max_cells: Limit, max_buckets: Limit
     fails WrongTable {
   // It has its walk's promises, and once it has finished, its bytes give just the cells that came.
   claim fails == not (old @walk).is_for(map)
+  claim if fails { identical(self, old self) }
   claim if succeeds {
     @cells.size == old @cells.size + result.cell_count
       and @cells == old @cells + @cells[old @cells.size..]

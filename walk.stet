@@ -12,11 +12,13 @@ pub type Limit = Int where it >= 1
 type Cursor = (u64, u64, Place)
 
 // `next` is none once the walk has finished.
-pub type Walk { seed: u64, next: Cursor? }
+pub type Walk { seed: u64, size_at_start: Size, next: Cursor? }
 
 pub data WalkStep { cells: List<Located>, buckets_read: Int, is_finished: Bool }
 
-// A step was given a table with another seed, in whose order the walk's cursor means nothing.
+// A step was given a table with another seed, in whose order the walk's cursor means nothing, or
+// one with fewer cells than the walk began on. A table never loses a cell, so that can't be its
+// own.
 pub data WrongTable {}
 
 WrongTable is Shown {
@@ -28,12 +30,14 @@ pub fn GridTable.walk(self) -> Walk {
   claim result.is_for(self) and every point: Point { not result.has_passed(point) }
   claim never allocates
 
-  Walk { seed: @seed, next: (0, 0, 0) }
+  Walk { seed: @seed, size_at_start: @size, next: (0, 0, 0) }
 }
 
 pub spec fn GridTable.has_same_hash(self, other: GridTable) -> Bool { @seed == other.seed }
 
-pub spec fn Walk.is_for(self, map: GridTable) -> Bool { @seed == map.seed }
+pub spec fn Walk.is_for(self, map: GridTable) -> Bool {
+  @seed == map.seed and @size_at_start <= map.size
+}
 
 pub spec fn Walk.has_finished(self) -> Bool { @next is none }
 
@@ -53,7 +57,7 @@ pub spec fn Walk.has_handed_over(self, before: Walk, map: GridTable, cells: [Loc
 pub fn Walk.step(edit self, map: GridTable, max_cells: Limit, max_buckets: Limit) -> WalkStep
     fails WrongTable {
   claim fails == not (old self).is_for(map)
-  claim @seed == old @seed and if fails { self == old self }
+  claim self == Walk { ..old self, next: @next } and if fails { self == old self }
 
   claim if succeeds { @has_handed_over(old self, map, result.cells) }
 
@@ -80,7 +84,7 @@ pub fn Walk.step(edit self, map: GridTable, max_cells: Limit, max_buckets: Limit
 
   claim if succeeds { result.buckets_read <= max(max_buckets, map.most_touched) }
 
-  if map.seed != @seed { fail WrongTable {} }
+  if map.seed != @seed or map.size < @size_at_start { fail WrongTable {} }
 
   var cells = List<Located>(), buckets_read = 0
   while @next is some(from) and cells.size < max_cells and buckets_read < max_buckets {

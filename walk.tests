@@ -162,14 +162,14 @@ test "a walk refuses a table with another seed, and can then go on with its own"
   watched.finish(map, 5, 5)
 }
 
-test "a walk goes on from its position in any table with the same seed" {
-  var map = GridTable.new(), small = GridTable.new()
+test "a walk goes on from its position in any table with the same seed and enough cells" {
+  var map = GridTable.new(), dense = GridTable.new()
   for point in points_of_every_form(500) { map.put(point, Cell {}) }
-  for point in points_of_every_form(9) { small.put(point, Cell {}) }
+  for i in 0..map.size { dense.put(at(i % 144, i / 144), Cell {}) }  // These are in nine tiles.
   var watched = Watched.begin(map)
   watched.step(map, 300, 1000)
-  watched.at_start.retain(point => small.get(point) is not none)
-  watched.finish(small, 1, 1)
+  watched.at_start.retain(point => dense.get(point) is not none)
+  watched.finish(dense, 1, 1)
 }
 
 test "a walk refuses a table with fewer cells than it began on, and can then go on with its own" {
