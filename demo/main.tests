@@ -1,3 +1,4 @@
+import crc
 import server/scenarios { check_all_or_nothing, read_file_bytes, run_command, write_file }
 
 test "the demo compares the worst operation with the budget" with scenarios {
@@ -84,5 +85,58 @@ test "an earlier save stays whole until the new one is complete" with scenarios 
   scenarios.run(main, autostart: false, () => {
     expect run_command("--cells 100 --save map").exit_code == 0
     check_all_or_nothing("--cells 600 --save map", reads: ["--load map"])
+  })
+}
+
+// Undoes SplitMix64's mixing, which the table hashes with.
+fn unmixed(mixed: u64) -> u64 {
+  var n = (mixed ^ (mixed >> 31) ^ (mixed >> 62)) *% 0x3196_42b2_d24d_8ec3
+  n = (n ^ (n >> 27) ^ (n >> 54)) *% 0x96de_1b17_3f11_9089
+  n ^ (n >> 30) ^ (n >> 60)
+}
+
+// Returns the corners of tiles that would all share one chain in a new table with this seed.
+fn colliding_corners(count: Size, seed: u64) -> List<Point> {
+  var corners = List<Point>(), hashed: u64 = 0
+  while corners.size < count {
+    key = unmixed(hashed) ^ seed
+    if key & 0xf_0000_000f == 0 {
+      corners.push(Point { x: i32.wrap(key), y: i32.wrap(key >> 32) })
+    }
+
+    hashed += 1 << 32
+  }
+
+  corners
+}
+
+// Writes a save from the format, with a run of one floor cell for each point.
+fn forged_save(points: [Point]) -> List<u8> {
+  var bytes = concat(["GRIDSAVE", [1]])
+  for point in points {
+    bytes.put_le16(1)
+    for word in [u32.wrap(point.x), u32.wrap(point.y), 0] { bytes.put_le32(word) }
+  }
+
+  bytes.put_le16(0)
+  bytes.put_le32(crc.crc32(0, bytes))
+  bytes
+}
+
+test "a save of points that collide under the driving seed loads within the budget" with scenarios {
+  set_time_limit(120s)
+  corners = colliding_corners(each(1000, 100_000), seed: 1)
+  var piled = GridTable.new(1)
+  for corner in corners.last_items(1000) { piled.put(corner, Cell {}) }
+  expect piled.most_touched >= 250
+
+  scenarios.run(main, autostart: false, () => {
+    write_file("map", forged_save(corners))
+    loading = run_command("--load map")
+    expect numbers_after("cells loaded:", loading.stdout) == [corners.size]
+    expect loading.exit_code == 0
+
+    seeded = run_command("--load map --seed 77")
+    expect seeded.exit_code == 0 and run_command("--load map --seed 77").stdout == seeded.stdout
   })
 }
