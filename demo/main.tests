@@ -140,3 +140,31 @@ test "a save of points that collide under the driving seed loads within the budg
     expect seeded.exit_code == 0 and run_command("--load map --seed 77").stdout == seeded.stdout
   })
 }
+
+fn save_of_a_long_row() -> List<u8> {
+  forged_save(List.filled_by(5000, i => Point { x: i32(16 * i), y: 0 }))
+}
+
+// Points can be chosen against any seed that's fixed, or that follows from the file.
+test "with no seed, loads of one file don't all arrange it the same way" with scenarios {
+  scenarios.run(main, autostart: false, () => {
+    write_file("map", save_of_a_long_row())
+    var reports = Set<Text>()
+    for _ in 0..8 { reports.add(run_command("--load map").stdout) }
+    expect reports.size > 4
+  })
+}
+
+test "a seed that's given is the loader's" with scenarios {
+  seed = each(0, 1, 77, -1)
+  var loader = Loader.new(u64.wrap(seed))
+  loader.add(save_of_a_long_row())
+  survey = loader.finish().survey()
+
+  scenarios.run(main, autostart: false, () => {
+    write_file("map", save_of_a_long_row())
+    report = run_command("--load map --seed={seed}").stdout
+    expect numbers_after("buckets:", report)
+      == [2500, survey.overflow_in_use, survey.overflow_spare]
+  })
+}
