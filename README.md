@@ -107,7 +107,7 @@ A simulated vacuum explores an endless house, and steers by its own map. It draw
 | 5 million | 0.5 s | 47 MB | 3 buckets | 7 buckets | 0.4 ms |
 | 150 million | 15 s | 1.2 GB | 4 buckets | 8 buckets | 0.9 ms |
 
-With `--save FILE`, it then drives on while it saves, with one step of 256 cells and 4 buckets for each steering decision. An earlier file is only replaced once the new one is whole. The times include those steps and their writes, but not the final sync, which comes after the last decision. `--load FILE` draws and reports a saved map, hashed by `--seed`. If a file can't be read or written, a save is refused or both options are given, it exits with 2.
+With `--save FILE`, it then drives on while it saves, with one step of 256 cells and 4 buckets for each steering decision. An earlier file is only replaced once the new one is whole. The times include those steps and their writes, but not the final sync, which comes after the last decision. `--load FILE` draws and reports a saved map. It's hashed by `--seed`, or without one by a random seed, so its chains may differ from run to run. Driving defaults to seed 1. If a file can't be read or written, a save is refused or both options are given, it exits with 2.
 
 | Cells | File | Slowest step | Time to load | Memory to load |
 |-|-|-|-|-|
@@ -184,6 +184,6 @@ These are only tested:
 - A true save loads, under any seed and in any pieces, and the table is within a budget. A built program saves and loads four million cells in each form of tile, and a full square takes under 5 bytes a cell.
 - A save's header, its end and the order of a run's cells are as the format gives.
 - A save is refused, with the right error, if it's cut short or has more bytes, a wrong header or version, a surface over 3 or a run that goes past its tile. The loader's memory is in proportion to its input, and no input crashes it.
-- The vacuum's map matches its house and its path. The demo's earlier save survives a kill, a power loss or a failing disk.
+- The vacuum's map matches its house and its path. The demo's earlier save survives a kill, a power loss or a failing disk. With no `--seed`, its loads of one file differ, and 100,000 cells that collide under seed 1 load within the budget.
 
 A `get` and a restart are proved never to panic. So is parsing a save, but not building its table. In `put`, steps and all the rest, indexes and sums are checked at run time where the compiler can't prove them safe. So are the limits on the pools, which no test reaches. Stet can't declare an alignment or show an address, so it was checked by hand, on x86-64 Linux, that buckets, lines and blocks start on a cache line.

@@ -10,12 +10,14 @@ import ./vacuum { Vacuum }
 data Options {
   cells: Size = 5_000_000,  // stop when the map has at least this many cells
   budget: Size = 12,        // the most buckets that one operation may touch
-  seed: Int = 1,            // chooses the house, the vacuum's turns and the hash
+  seed: Int?,               // chooses the house, turns and hash (default: 1, or random with --load)
   save: cli.File?,          // then drive on while saving the map to this file
   load: cli.File?,          // show the map that's saved in this file, without driving
 }
 
 Options is cli.Cli
+
+const default_driving_seed = 1
 
 // The limits of the one step of a save that each steering decision takes.
 const cells_per_step = 256
@@ -28,7 +30,9 @@ fn main() -> u8 {
   }
 
   if options.load is some(file) {
-    map = load(file.path(), u64.wrap(options.seed)) catch e {
+    // The file may be someone else's, with points that were chosen to collide under a known seed.
+    seed = options.seed else Random.below(Int.max_value())
+    map = load(file.path(), u64.wrap(seed)) catch e {
       return io.report(2, "vacuum: can't load the map: {e}")
     }
 
@@ -37,7 +41,7 @@ fn main() -> u8 {
     return report_table(map, options.budget)
   }
 
-  var trip = Trip.begin(House { seed: options.seed })
+  var trip = Trip.begin(House { seed: options.seed else default_driving_seed })
   while trip.vacuum.map.size < options.cells { trip.steer() }
   saved: Saved? = if options.save is some(file) {
     trip.save(file.path()) catch e { return io.report(2, "vacuum: can't save the map: {e}") }

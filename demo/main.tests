@@ -84,7 +84,7 @@ test "the demo says why it can't save or load, and draws nothing" with scenarios
 test "an earlier save stays whole until the new one is complete" with scenarios {
   scenarios.run(main, autostart: false, () => {
     expect run_command("--cells 100 --save map").exit_code == 0
-    check_all_or_nothing("--cells 600 --save map", reads: ["--load map"])
+    check_all_or_nothing("--cells 600 --save map", reads: ["--load map --seed 1"])
   })
 }
 
