@@ -94,6 +94,31 @@ test "a table that's loaded under its old seed is within a steering budget, and 
   expect loaded.size == 40_000 and loaded.most_touched <= 10
 }
 
+// Saves a row of cells that are 16 apart, and stores the row's next 50 after each step.
+fn save_of_growing_row(take map: GridTable) -> List<u8> {
+  var save = Save.new(map), bytes = List<u8>()
+  loop {
+    step = save.step(map, 256, 4)
+    bytes.extend(step.bytes)
+    if step.is_finished { return bytes }
+    for _ in 0..50 { map.put(at(16 * map.size, 0), Cell {}) }
+  }
+}
+
+test "a save that its map outgrew loads within a budget, also if that map had been loaded" {
+  row = map_of(List.filled_by(1000, i => at(16 * i, 0)))
+  expect load(save_of_growing_row(row)).most_touched <= 12
+  expect load(save_of_growing_row(load(save_of(row)))).most_touched <= 12
+}
+
+test "the same bytes and seed give the same table, in any pieces" {
+  seed: u64 = each(0, 7)
+  bytes = save_of_growing_row(map_of(List.filled_by(1000, i => at(16 * i, 0))))
+  (whole, bytewise) = (load(bytes, seed, bytes.size), load(bytes, seed, 1))
+  expect whole.survey() == bytewise.survey() and whole.most_touched == bytewise.most_touched
+  expect save_of(whole) == save_of(bytewise)
+}
+
 test "a loaded table counts the stores that loaded it, until it's restarted" {
   var loaded = load(save_of(map_of([at(0, 0), at(16, 0), at(32, 0)])))
   expect loaded.most_touched == 2

@@ -40,8 +40,34 @@ fn save_and_load(gap: Int, grows: Bool, max_bytes_per_cell: Int) {
   map.each((point, cell) => check(point.y < 0 or loaded.get(point) == cell, "a saved cell"))
 }
 
-// These put the cells in blocks, in lines, and each in a bucket's entry of its own.
+fn fill_square(edit map: GridTable, width: Int) {
+  for y in 0..width {
+    for x in 0..width { map.put(Point { x: i32(x), y: i32(y) }, Cell {}) }
+  }
+}
+
+// The map grows from 10,000 cells to five million when its save has nearly finished.
+fn outgrow_and_load(seed: u64, loader_seed: u64) -> GridTable {
+  var map = GridTable.new(seed)
+  fill_square(edit map, 100)
+  var save = Save.new(map), loader = Loader.new(loader_seed)
+  for _ in 0..38 { loader.add(save.step(map, 256, 4).bytes) }
+  fill_square(edit map, 2236)
+  loop {
+    step = save.step(map, 256, 4)
+    loader.add(step.bytes)
+    if step.is_finished { return loader.finish() }
+  }
+}
+
 fn main() {
+  for (seed, loader_seed) in [(0, 0), (0, 7), (1, 1), (12_345, 12_345)] {
+    loaded = outgrow_and_load(u64(seed), u64(loader_seed))
+    check(seed != 0 or loaded.size == 320_576, "the cells of an outgrown save")
+    check(loaded.most_touched <= 12, "an outgrown save's worst operation, {loaded.most_touched}")
+  }
+
+  // These put the cells in blocks, in lines, and each in a bucket's entry of its own.
   save_and_load(gap: 1, grows: false, max_bytes_per_cell: 5)
   save_and_load(gap: 1, grows: true, max_bytes_per_cell: 5)
   save_and_load(gap: 7, grows: true, max_bytes_per_cell: 16)
