@@ -1,7 +1,7 @@
 import crc
 import sim
 import ./gridtable { Cell, Point, Save }
-import ./samples { at, load, map_of, sample_map, sample_save, save_of, square }
+import ./samples { at, load, map_of, rest_of, sample_map, sample_save, save_of, square }
 
 fn cells_of(map: GridTable) -> Map<Point, Cell> {
   var cells = Map<Point, Cell>()
@@ -109,6 +109,26 @@ test "a save that its map outgrew loads within a budget, also if that map had be
   row = map_of(List.filled_by(1000, i => at(16 * i, 0)))
   expect load(save_of_growing_row(row)).most_touched <= 12
   expect load(save_of_growing_row(load(save_of(row)))).most_touched <= 12
+}
+
+type Percent = Int where 1 <= it <= 99
+type Thousands = Int where 0 <= it <= 10
+
+// How much of a save is still to come when its map grows, and by how many tiles it does.
+data Growth { unsaved: Percent, tiles: Thousands }
+
+test "a map that's saved as it grows loads within a budget under one seed, time after time" (
+  seed: u64,
+  growths: [Growth; 4],
+) {
+  var map = map_of(List.filled_by(100, i => at(16 * i, -1)), seed)
+  for row, growth in growths {
+    var save = Save.new(map)
+    first = save.step(map, map.size * (100 - growth.unsaved) / 100, Int.max_value())
+    for i in 0..1000 * growth.tiles { map.put(at(16 * i, 16 * row), Cell {}) }
+    map = load(first.bytes + rest_of(edit save, map), seed)
+    expect map.most_touched <= 12 and map.survey().chains_by_length.size <= 6
+  }
 }
 
 test "the same bytes and seed give the same table, in any pieces" {
