@@ -15,6 +15,7 @@
 9. Restarting the count changes no cell, and nothing that a walk or a save hands over.
 10. A restart takes no longer as the map grows.
 11. No step of a walk or a save succeeds on a table with fewer cells than the one that it began on had then.
+12. A save loads with short chains under the seed that it was made with, as surely as under any other.
 
 ## Other rules that a user would notice
 - Every pair of 32-bit signed coordinates is a valid point. None is reserved to mean "empty".

@@ -66,15 +66,16 @@ fn main() {
 | `walk.step(map, max_cells, max_buckets)` | Returns the next `cells`, each a `point` and its `cell`, with `buckets_read` and `is_finished`. |
 | `Save.new(map)` | Begins a save, which is a walk whose steps yield bytes. |
 | `save.step(map, max_cells, max_buckets)` | Returns the next `bytes`, with `cell_count`, `buckets_read` and `is_finished`. |
-| `Loader.new(seed)` | Begins a load. The seed is the new table's, and needn't be the old one. |
+| `Loader.new(seed)` | Begins a load. The seed and the saved tiles together choose the new table's hash. Any seed will do, old or new. |
 | `loader.add(piece)` | Takes the next bytes, cut anywhere. It fails at once if the header is wrong. |
 | `loader.finish()` | Returns the table, or fails with a `LoadError`: `:not_a_save`, `:unknown_version`, `:cut_short` or `:damaged`. |
 
 - **Which cells come.** One that was there at the start comes exactly once, and one first stored later at most once, with its record at that step. After the step that finishes, steps hand over nothing. A walk is a few words that the table knows nothing of, so run as many as you like, and drop any.
 - **Limits.** Both are at least 1. A step may hand over no cells. It goes over `max_buckets` only to read one whole chain, which is never more than `most_touched`.
 - **Finishing.** With no stores, a walk takes at most `size + bucket_count() + 1` steps. With a new cell after each step of one cell, it takes about twice as many steps as it had cells, unless someone who knows the seed keeps storing them just ahead of it.
-- **Another table.** If its seed is different, or it has fewer cells than the original had when the walk began, the step fails with `WrongTable` and changes nothing. Another table with the same seed and at least that many cells may go unnoticed, so give a new map a new seed. Otherwise the walk goes on from where it was, in that table. It keeps its limits and repeats no cell, but you're only sure to get the cells that are in both. Carrying on with a copy that was made since the walk began is safe.
-- **Walking into a new table.** Give the new one another seed. Under the same seed, the cells come in an order that piles them into a few chains. For a full square of five million cells, the new table's worst operation was 66 buckets with the same seed, and 7 with another. A loader is safe with either.
+- **Another table.** If its seed is different, or it has fewer cells than the original had when the walk began, the step fails with `WrongTable` and changes nothing. A loaded table has a hash of its own, which counts as a different seed. Another table with the same seed and at least that many cells may go unnoticed, so give a new map a new seed. Otherwise the walk goes on from where it was, in that table. It keeps its limits and repeats no cell, but you're only sure to get the cells that are in both. Carrying on with a copy that was made since the walk began is safe.
+- **Walking into a new table.** Give the new one a seed that the map has never had. Under the same seed, the cells come in an order that piles them into a few chains. For a full square of five million cells, the new table's worst operation was 66 buckets with the same seed, and 7 with another.
+- **A loader is safe with any seed,** even the one that the save was made with, however the map grew, and also if it had itself been loaded. Its table needn't arrange its cells as `GridTable.new(seed)` would. The same bytes and seed always give the same table, and a secret seed protects against chosen points.
 - **Loading isn't done in steps.** The loader keeps the bytes, and `finish` checks them and builds the whole table. It takes at most about 20 times their length, and under 1 MB more. The checksum is for accidents, and doesn't stop a forgery.
 
 ### The format
@@ -151,7 +152,8 @@ bench/shapes.stet has maps of two million cells that a robot wouldn't make. Befo
 - **Overflow buckets** come from a pool. A split builds both halves from its own chain's buckets, and those left over are reused before the pool grows. Lines that tiles outgrow are reused too. Each of those pools can reach 256 GB, and the blocks 4 TB, and past that `put` panics.
 - **Chains are counted by their length** whenever one takes another bucket or is split, so a restart knows the longest without reading any.
 - **Segments** hold 4,096 buckets or lines each, and are reserved whole but filled one at a time, so growth moves nothing. Blocks come in segments of 64 KB, which are zeroed whole, so even a tiny table takes about 70 KB once it has a block. Only the directories of segments are ever reallocated. If you copy a table, the copy doesn't keep the reserved space, so each of its three unfinished segments of buckets and lines moves once, when it's first added to. That's under 256 KB each, however large the table is.
-- **A walk** is a cursor in one fixed order of all points: by their tile's hash with its bits reversed, and then by their place in the tile. Each chain is an unbroken range of that order, and a split only cuts a range in two. A step sorts each chain that it reads. A loader stores tiles by their coordinates instead, since in the walk's order they'd pile into one chain under the same seed.
+- **A walk** is a cursor in one fixed order of all points: by their tile's hash with its bits reversed, and then by their place in the tile. Each chain is an unbroken range of that order, and a split only cuts a range in two. A step sorts each chain that it reads.
+- **A loaded table's hash** is seeded by a SipHash of its tiles' coordinates, with the loader's seed as the key. A save gets only the new tiles that are ahead of its walk, so under the hash that it was made with, they could pile into a few chains.
 
 `most_touched` counts buckets and not time. It leaves out the one line or block that holds the cell, or both when a tile outgrows its line, and it doesn't show what it takes to get and zero memory.
 
@@ -181,7 +183,7 @@ These are only tested:
 - `most_touched` is no higher than it has to be. The test compares every bucket before and after each insertion.
 - No line is leaked, and chains stay short for squares, rows and lattices of tiles, and for straight runs of cells at 400 spacings. Points that collide under one seed are scattered by another.
 - How many steps a walk takes, with and without stores, and that a step's memory doesn't grow with the table.
-- A true save loads, under any seed and in any pieces, and the table is within a budget. A built program saves and loads four million cells in each form of tile, and a full square takes under 5 bytes a cell.
+- A true save loads, under any seed and in any pieces, and the table is within a budget. That includes saves that the map far outgrew, and maps that are saved and loaded four times over under one seed. The same bytes and seed give the same table, and another seed gives another hash. A built program saves and loads four million cells in each form of tile, and a full square takes under 5 bytes a cell.
 - A save's header, its end and the order of a run's cells are as the format gives.
 - A save is refused, with the right error, if it's cut short or has more bytes, a wrong header or version, a surface over 3 or a run that goes past its tile. The loader's memory is in proportion to its input, and no input crashes it.
 - The vacuum's map matches its house and its path. The demo's earlier save survives a kill, a power loss or a failing disk. With no `--seed`, its loads of one file differ, and 100,000 cells that collide under seed 1 load within the budget.

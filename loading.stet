@@ -1,12 +1,13 @@
 // Makes a table from a save, once all of it has come and been checked.
+import siphash
 import ./gridtable { GridTable, Located }
 import ./save_format {
-  LoadError, check_header, find_runs, is_sealed, runs_of, times_found, times_saved,
+  LoadError, Run, check_header, find_runs, is_sealed, runs_of, times_found, times_saved,
 }
 
 pub type Loader { seed: u64, bytes: List<u8> }
 
-// The seed is the new table's, and needn't be the one that was saved from.
+// The seed and the saved tiles choose the new table's hash. The old table's seed is as good as any.
 pub fn Loader.new(seed: u64) -> Loader { Loader { seed, bytes: [] } }
 
 pub spec fn Loader.given(self) -> [u8] { @bytes }
@@ -31,12 +32,11 @@ pub fn Loader.finish(take self) -> GridTable fails LoadError {
   claim if succeeds { is_sealed((old self).given()) }
   claim terminates
 
-  // A save is in the order of its table's hash. Stored in that order under the same seed, its first
-  // tiles would all share one chain, and the new table's worst operation would be far over budget.
+  // This brings each tile's runs together, and gives neighboring tiles memory that's close by.
   var runs = find_runs(@bytes)
   runs.sort_by(run => u64(run.key))
 
-  var map = GridTable.new(@seed)
+  var map = GridTable.new(table_seed(@seed, runs))
   for i, run in runs {
     // The table has just the cells of the runs so far, and none of them came twice.
     invariant every located: Located {
@@ -55,4 +55,19 @@ pub fn Loader.finish(take self) -> GridTable fails LoadError {
   }
 
   map
+}
+
+// A save gets only the new tiles that are ahead of its walk, so they crowd into a few chains under
+// the hash that it was made with. That may itself be a loaded table's, so each set of tiles needs a
+// hash of its own. The loader's seed is the key, which keeps the result as secret as that is.
+fn table_seed(loader_seed: u64, sorted_runs: [Run]) -> u64 {
+  var secret: [u8; 16] = [0; 16], seed = loader_seed
+  secret.store_le64(0, loader_seed)
+  for i, run in sorted_runs {
+    if i == 0 or run.key != sorted_runs[i - 1].key {
+      seed = siphash.siphash13(secret, seed, u64(run.key).le_bytes())
+    }
+  }
+
+  seed
 }

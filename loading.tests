@@ -1,6 +1,6 @@
 import crc
 import sim
-import ./gridtable { Cell, Point, Save }
+import ./gridtable { Cell, Point, Save, WrongTable }
 import ./samples { at, load, map_of, rest_of, sample_map, sample_save, save_of, square }
 
 fn cells_of(map: GridTable) -> Map<Point, Cell> {
@@ -146,9 +146,35 @@ test "a loaded table counts the stores that loaded it, until it's restarted" {
   expect loaded.most_touched == 1
 }
 
-test "the loader's seed is the new table's" {
-  var walk = GridTable.new(7).walk()
-  expect walk.step(load(sample_save(), seed: 7), 1, 1) succeeds
+test "a walk of a loaded table can go on in a second load with that seed, and no other" (
+  seed: u64,
+) {
+  var walk = load(sample_save(), seed).walk()
+  for bit in 0..64 {
+    expect walk.step(load(sample_save(), seed ^ (1 << bit)), 1, 1) fails WrongTable {}
+  }
+
+  expect walk.step(load(sample_save(), seed), 1, 1) succeeds
+}
+
+// Their orders differ, so going on would lose cells.
+test "a walk refuses a table that was loaded from its own" {
+  var walk = sample_map().walk()
+  expect walk.step(load(sample_save()), 1, 1) fails WrongTable {}
+}
+
+// A walk's first tiles have hashes that are close, so under that hash they'd share a few chains.
+test "points that collide in a loaded table are scattered if it's loaded with another seed" {
+  bytes = if each(false, true) { sample_save() } else { save_of(GridTable.new()) }
+  var probed = load(bytes, seed: 0)
+  for i in 0..20_000 { probed.put(at(16 * i, 0), Cell {}) }
+  var walk = probed.walk(), known = load(bytes, seed: 0), secret = load(bytes, seed: 7)
+  for located in walk.step(probed, 200, Int.max_value()).cells {
+    known.put(located.point, located.cell)
+    secret.put(located.point, located.cell)
+  }
+
+  expect known.most_touched > 12 and secret.most_touched <= 12
 }
 
 fn slanted_save() -> List<u8> { save_of(map_of(List.filled_by(300, i => at(3 * i, i)))) }
