@@ -57,6 +57,10 @@ pub fn Save.step(edit self, map: GridTable, max_cells: Limit, max_buckets: Limit
     if (old @walk).has_passed(point) { @walk.has_passed(point) }
   }
 
+  claim if succeeds and not result.is_finished {
+    result.cell_count == max_cells or result.buckets_read >= max_buckets
+  }
+
   claim if succeeds { result.cell_count <= max_cells }
   claim if succeeds { result.buckets_read <= max(max_buckets, map.most_touched) }
   claim if succeeds { result.buckets_read == Bucket.list_entries.calls.size }

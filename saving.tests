@@ -86,3 +86,48 @@ test "a save can be finished on a copy that its own table has outgrown" {
   loaded = load(bytes + rest_of(edit save, copied))
   expect points.all(point => loaded.get(point) == map.get(point))
 }
+
+// Saves a map with both limits at `rate`, and stores that many new cells after each step. Cells are
+// stored in order of their numbers, from 0. Returns whether it finishes within `max_steps`.
+fn keeps_up(
+  seed: u64,
+  cells: Size,
+  rate: Limit,
+  max_steps: Int,
+  point_at: fn(Int) -> Point,
+) -> Bool {
+  var map = map_of(List.filled_by(cells, i => point_at(i)), seed)
+  var save = Save.new(map)
+  for _ in 0..max_steps {
+    if save.step(map, rate, rate).is_finished { return true }
+    for _ in 0..rate { expect map.put(point_at(map.size), Cell {}) is none }
+  }
+
+  false
+}
+
+test "a save keeps up with a strip that gains a column at each step, and with a sparse row" {
+  set_time_limit(120s)
+  expect keeps_up(0, cells: 1_000_000, rate: 2000, max_steps: 2000, i => at(i / 2000, i % 2000))
+  expect keeps_up(0, cells: 1000, rate: 100, max_steps: 50, i => at(16 * i, 0))
+}
+
+type Hundreds = Int where 0 <= it <= 100
+type Rate = Int where 1 <= it <= 2000
+
+// A map that's filled column by column, with its cells `gap` apart.
+data Strip { height: Int where 1 <= it <= 200, gap: Int where 1 <= it <= 20 }
+
+// About twice its cells are stored meanwhile, but a map of only a few tiles can be unlucky.
+test "a save keeps up if both limits are the number of new cells between its steps" (
+  seed: u64,
+  hundreds: Hundreds,
+  rate: Rate,
+  strip: Strip,
+) {
+  cells = 100 * hundreds
+  max_steps = 1 + (3 * cells + 3000) / rate
+  expect keeps_up(seed, cells, rate, max_steps, i => {
+    at(i / strip.height * strip.gap, i % strip.height * strip.gap)
+  })
+}

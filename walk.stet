@@ -84,6 +84,11 @@ pub fn Walk.step(edit self, map: GridTable, max_cells: Limit, max_buckets: Limit
 
   claim if succeeds { result.buckets_read <= max(max_buckets, map.most_touched) }
 
+  // It only stops short of the end once it has used up one of them.
+  claim if succeeds and not result.is_finished {
+    result.cells.size == max_cells or result.buckets_read >= max_buckets
+  }
+
   if map.seed != @seed or map.size < @size_at_start { fail WrongTable {} }
 
   var cells = List<Located>(), buckets_read = 0
