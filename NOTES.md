@@ -1,7 +1,7 @@
 # Notes
 
 ## Open questions about the spec
-- **May a restart leave the count above 1?** The ticket says that it starts afresh, as a new table's does, and that what's done afterwards counts as usual. But a lookup can't change the table, so it can't add to the count. If a chain had three buckets and the count went back to 1, the next lookup there would break rule 5. So a restart goes back to the length of the longest chain that the table has now. That's 1 for a new table and in all of the ticket's cases, but usually 3 or 4 for a large map. Always getting 1 would take a `get` that edits its table, or a count that leaves out lookups.
+None.
 
 ## Rules that must always hold
 1. When I look up a cell, I get the last record that I stored there, or nothing if I stored none, at any stage of a round of splits.
@@ -16,6 +16,7 @@
 10. A restart takes no longer as the map grows.
 11. No step of a walk or a save succeeds on a table with fewer cells than the one that it began on had then.
 12. A save loads with short chains under the seed that it was made with, as surely as under any other.
+13. Until it finishes, whatever is stored meanwhile, a walk or a save of one table has taken no more steps than the cells it has handed over, plus the table's buckets now, plus one.
 
 ## Other rules that a user would notice
 - Every pair of 32-bit signed coordinates is a valid point. None is reserved to mean "empty".

@@ -73,8 +73,9 @@ fn main() {
 - **Which cells come.** One that was there at the start comes exactly once, and one first stored later at most once, with its record at that step. After the step that finishes, steps hand over nothing. A walk is a few words that the table knows nothing of, so run as many as you like, and drop any.
 - **Limits.** Both are at least 1. A step may hand over no cells. It goes over `max_buckets` only to read one whole chain, which is never more than `most_touched`.
 - **Keeping up.** A map can outrun small limits, and its walk or save may then never finish. **Make both limits at least the number of new cells stored between two steps.** With exactly those limits, a large map grows to about three times its size before the last step. A save of a million cells, with 2,000 new ones after each step, takes 857 steps with both limits at 2,000. At 256 cells and 4 buckets, it was unfinished when the map reached 200 million.
-- **Finishing.** With no stores, a walk takes at most `size + bucket_count() + 1` steps. With a new cell after each step of one cell, it takes about twice as many steps as it had cells, unless someone who knows the seed keeps storing them just ahead of it.
-- **Another table.** If its seed is different, or it has fewer cells than the original had when the walk began, the step fails with `WrongTable` and changes nothing. A loaded table has a hash of its own, which counts as a different seed. Another table with the same seed and at least that many cells may go unnoticed, so give a new map a new seed. Otherwise the walk goes on from where it was, in that table. It keeps its limits and repeats no cell, but you're only sure to get the cells that are in both. Carrying on with a copy that was made since the walk began is safe.
+- **Finishing.** Until it finishes, whatever is stored meanwhile, a walk or a save of one table has taken no more steps than the cells it has handed over, plus the table's `bucket_count()` now, plus one. With no stores, that's at most `size + bucket_count() + 1`.
+- **Stores just ahead of a walk delay it, under any seed,** even with limits that would otherwise keep up. A tile's cells come in the same order whatever the seed, so nobody needs to know it. With each new cell stored just beyond the one that had come, a walk of 10,000 cells took 140,201 steps of one cell.
+- **Another table.** If its seed is different, or it has fewer cells than the original had when the walk began, the step fails with `WrongTable` and changes nothing. A loaded table's hash also depends on its saved tiles, so it may count as having a different seed. Another table with the same seed and at least that many cells may go unnoticed, so give a new map a new seed. Otherwise the walk goes on from where it was, in that table. It keeps its limits and repeats no cell, but you're only sure to get the cells that are in both. Carrying on with a copy that was made since the walk began is safe.
 - **Walking into a new table.** Give the new one a seed that the map has never had. Under the same seed, the cells come in an order that piles them into a few chains. For a full square of five million cells, the new table's worst operation was 66 buckets with the same seed, and 7 with another.
 - **A loader is safe with any seed,** even the one that the save was made with, however the map grew, and also if it had itself been loaded. Its table needn't arrange its cells as `GridTable.new(seed)` would. The same bytes and seed always give the same table, and a secret seed protects against chosen points.
 - **Loading isn't done in steps.** The loader keeps the bytes, and `finish` checks them and builds the whole table. It takes at most about 20 times their length, and under 1 MB more. The checksum is for accidents, and doesn't stop a forgery.
@@ -168,7 +169,8 @@ These are proved for every table and seed, and for calls that return. The main c
 - **`most_touched`** is at least the length of every chain, and no `get` or `put` searches more buckets than it says. After a `put`, it also covers that call's own chain, the chain that it split and any other bucket that it added or changed, all counted together.
 - **A restart** changes nothing in the table but `most_touched`, which becomes exactly the length of the longest chain. It follows no chain, and never allocates or frees memory. That it takes no longer as the map grows is only measured: it has no loop, and took 2 to 3 ns in maps of 100 to 1.6 billion cells. That each step of a walk or a save is the same as with no restarts is only tested.
 - **Ending.** No `get`, `put`, restart, step or `loader.finish()` can loop forever. A `get` never allocates.
-- **Walks and saves.** As long as you keep to one table, whatever stores and restarts come between the steps, no cell comes twice, and a finished one has every cell that was there at the start. Each cell comes with its record at that step. Beginning one allocates nothing. That it finishes in a reasonable number of steps is only tested.
+- **Walks and saves.** As long as you keep to one table, whatever stores and restarts come between the steps, no cell comes twice, and a finished one has every cell that was there at the start. Each cell comes with its record at that step. Beginning one allocates nothing.
+- **The number of steps** of a walk or a save of one table is at most the cells handed over, plus `bucket_count()`, plus one. That holds after every step, up to the one that finishes, whatever stores and restarts come between. That it does finish while the map grows is only tested.
 - **Another table.** A step is refused exactly when its table has another hash, or fewer cells than the original had at the beginning, whatever tables the earlier steps were given. A refusal leaves the walk or the save as it was.
 - **A step's limits.** It hands over at most `max_cells`. It reads as many buckets as it reports, and that's at most `max_buckets`, or else one chain. Unless it finishes, it uses up one of the two.
 - **Loading.** If a finished save loads, the table has exactly the cells and records that its steps handed over. That it does load is only tested.
@@ -183,7 +185,7 @@ These are only tested:
 - A bucket and a line each take 64 bytes of the heap.
 - `most_touched` is no higher than it has to be. The test compares every bucket before and after each insertion.
 - No line is leaked, and chains stay short for squares, rows and lattices of tiles, and for straight runs of cells at 400 spacings. Points that collide under one seed are scattered by another.
-- How many steps a walk takes, with and without stores, and that a step's memory doesn't grow with the table.
+- A walk finishes with a new cell after each step, even one that's just ahead of it, and a step's memory doesn't grow with the table.
 - A save keeps up when both limits are the number of new cells between its steps. On dense and sparse strips, with 1 to 2,000 a step, it finishes before the map has gained over three times its cells, plus 3,000.
 - A true save loads, under any seed and in any pieces, and the table is within a budget. That includes saves that the map far outgrew, and maps that are saved and loaded four times over under one seed. The same bytes and seed give the same table, and another seed gives another hash. A built program saves and loads four million cells in each form of tile, and a full square takes under 5 bytes a cell.
 - A save's header, its end and the order of a run's cells are as the format gives.

@@ -5,7 +5,7 @@
 
 pub module
 
-part walk, proofs/walk
+part walk, proofs/walk, proofs/progress
 
 import ./grid {
   Key, Packed, Place, blank, is_corner, key_of, pack, place_of, point_of, times_listed, unpack,

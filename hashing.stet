@@ -89,6 +89,9 @@ pub fn Round.span_of(self, rank: u64) -> Span {
     }
   }
 
+  // The next span begins at the rank of a chain's own number, which no split can move.
+  claim (result.last_rank +% 1).reverse_bits() < @bucket_count()
+
   chain = @home(rank.reverse_bits())
   is_split = chain < @next_to_split or chain >= @width
   modulus = u64(if is_split { 2 * @width } else { @width })
@@ -99,6 +102,12 @@ pub fn Round.span_of(self, rank: u64) -> Span {
     a_chain_is_a_remainder(self, chain, modulus, hashed)
     a_chain_is_a_remainder(self, chain, modulus, rank.reverse_bits())
     a_remainder_is_a_range_of_ranks(rank, modulus, hashed)
+  }
+
+  prove (last_rank +% 1).reverse_bits() < @bucket_count() by {
+    a_chain_is_a_remainder(self, chain, modulus, rank.reverse_bits())
+    a_mask_gives_a_remainder(rank.reverse_bits(), modulus)
+    the_halves_of_a_round_take_turns(rank, modulus)
   }
 
   Span { chain, last_rank }
@@ -129,6 +138,18 @@ proof fn a_remainder_is_a_range_of_ranks(rank: u64, modulus: u64, hashed: u64) {
   reversing_keeps_shared_bits(hashed, rank.reverse_bits(), mask)
   prove (hashed & mask == rank.reverse_bits() & mask) == (rank_of(hashed) | tail == rank | tail)
   shared_high_bits_make_a_range(rank, rank_of(hashed), tail)
+}
+
+// The next range's remainder is in the other half. After a split chain comes the one split from it.
+proof fn the_halves_of_a_round_take_turns(rank: u64, modulus: u64) {
+  require modulus.is_power_of_two()
+
+  spec half = modulus >> 1
+  spec remainder = rank.reverse_bits() & (modulus - 1)
+  spec next = ((rank | ~(modulus - 1).reverse_bits()) +% 1).reverse_bits()
+
+  claim next < modulus by bits
+  claim if remainder < half { next == remainder +% half } else { next <= remainder } by bits
 }
 
 proof fn a_mask_gives_a_remainder(hashed: u64, modulus: u64) {

@@ -109,6 +109,60 @@ pub fn save_and_load(edit map: GridTable, turns: [Turn], seed: u64) -> (Save, Gr
   if is_finished { (save, loader.finish()) } else { none }
 }
 
+// Takes any turns of a walk until it finishes. Returns its steps, and the cells that they handed
+// over.
+pub fn count_steps_of_walk(edit map: GridTable, turns: [Turn]) -> (Int, Int) {
+  claim succeeds and result.0 <= result.1 + map.bucket_count() + 1
+
+  var walk = map.walk(), steps = 0, cells = 0
+  for turn in turns {
+    invariant walk.is_for(map) and steps <= cells + walk.chains_reached(map.bucket_count())
+
+    match turn {
+      :store(point, cell) => map.put(point, cell)
+      :restart => map.restart_most_touched()
+      :step(max_cells, max_buckets) => {
+        spec before = walk
+        step = walk.step(map, max_cells, max_buckets)
+        steps += 1
+        cells += step.cells.size
+        if step.is_finished { break }
+        proof gridtable.a_step_has_a_cell_or_reaches_a_chain(map, before, walk, step.cells.size)
+      }
+    }
+  }
+
+  (steps, cells)
+}
+
+// Does the same with a save.
+pub fn count_steps_of_save(edit map: GridTable, turns: [Turn]) -> (Int, Int) {
+  claim succeeds and result.0 <= result.1 + map.bucket_count() + 1
+
+  var save = Save.new(map), steps = 0, cells = 0
+  for turn in turns {
+    invariant save.walk.is_for(map)
+      and steps <= cells + save.walk.chains_reached(map.bucket_count())
+
+    match turn {
+      :store(point, cell) => map.put(point, cell)
+      :restart => map.restart_most_touched()
+      :step(max_cells, max_buckets) => {
+        spec before = save.walk
+        step = save.step(map, max_cells, max_buckets)
+        steps += 1
+        cells += step.cell_count
+        if step.is_finished { break }
+        proof gridtable.a_step_has_a_cell_or_reaches_a_chain(
+          map, before, save.walk, step.cell_count,
+        )
+      }
+    }
+  }
+
+  (steps, cells)
+}
+
 // Begins a walk and a save on one table, and tries steps of both on any tables at all. Returns how
 // many of the two then take a step on the last.
 pub fn step_on_any_tables(

@@ -57,8 +57,10 @@ pub fn Save.step(edit self, map: GridTable, max_cells: Limit, max_buckets: Limit
     if (old @walk).has_passed(point) { @walk.has_passed(point) }
   }
 
+  claim if succeeds { result.is_finished == @walk.has_finished() }
   claim if succeeds and not result.is_finished {
-    result.cell_count == max_cells or result.buckets_read >= max_buckets
+    @walk.has_moved_on(old @walk, map, result.cell_count)
+      and (result.cell_count == max_cells or result.buckets_read >= max_buckets)
   }
 
   claim if succeeds { result.cell_count <= max_cells }

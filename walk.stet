@@ -53,6 +53,14 @@ pub spec fn Walk.has_handed_over(self, before: Walk, map: GridTable, cells: [Loc
   }
 }
 
+// Whether a step has moved forward, and if it had no cells, out of the chain that it began in.
+pub spec fn Walk.has_moved_on(self, before: Walk, map: GridTable, cell_count: Int) -> Bool {
+  before.next is some(from)
+    and @next is some(to)
+    and from.0 <= to.0
+    and (cell_count > 0 or map.round.span_of(from.0).last_rank < to.0)
+}
+
 // Hands over the next cells. It may read its first chain whole, even if that's over `max_buckets`.
 pub fn Walk.step(edit self, map: GridTable, max_cells: Limit, max_buckets: Limit) -> WalkStep
     fails WrongTable {
@@ -67,6 +75,7 @@ pub fn Walk.step(edit self, map: GridTable, max_cells: Limit, max_buckets: Limit
   }
 
   claim if succeeds and old @next is some(from) { is_before(from, @next) }
+  claim if succeeds and not result.is_finished { @has_moved_on(old self, map, result.cells.size) }
   claim if succeeds and result.is_finished {
     every point: Point { @has_passed(point) }
   }
@@ -101,6 +110,7 @@ pub fn Walk.step(edit self, map: GridTable, max_cells: Limit, max_buckets: Limit
       old @next is some(start) and is_before(start, @next)
     }
 
+    invariant buckets_read == 0 or @has_finished() or @has_moved_on(old self, map, cells.size)
     decreases max(max_buckets - buckets_read, 0)
 
     span = map.round.span_of(from.0)
@@ -146,6 +156,7 @@ fn GridTable.hand_over_chain(
   proved require @has_chain(span.chain, entries)
 
   claim is_before(from, result) and cells.size <= max_cells
+  claim if result is some(next) { cells.size == max_cells or span.last_rank < next.0 }
   claim every located: Located {
     cursor = cursor_of(located.point, @seed)
     times_listed(cells, located)
@@ -188,7 +199,7 @@ fn GridTable.hand_over_tile(
 ) -> Place? {
   proved require @index.get(entry.key) == entry.tile and cells.size <= max_cells
 
-  claim cells.size <= max_cells
+  claim cells.size <= max_cells and (result is none or cells.size == max_cells)
   claim if result is some(place) { place >= first_place + Int(old cells.size < max_cells) }
   claim every located: Located {
     at = place_of(located.point)

@@ -5,6 +5,7 @@ type Watched {
   walk: Walk,
   at_start: List<Point>,
   seen: Map<Point, Cell>,
+  latest: Point? = none,
   steps: Int,
   is_finished: Bool,
 }
@@ -30,8 +31,10 @@ fn Watched.step(edit self, map: GridTable, max_cells: Limit, max_buckets: Limit)
   }
 
   if step.is_finished { expect @at_start.all(point => @seen.has(point)) }
-  @is_finished = step.is_finished
   @steps += 1
+  if not @is_finished { expect @steps <= @seen.size + map.bucket_count() + 1 }
+  @is_finished = step.is_finished
+  if step.cells.last() is some(last) { @latest = last.point }
 }
 
 // Finishes the walk with no stores meanwhile.
@@ -76,6 +79,20 @@ test "a walk of one cell a step finishes, though a new tile is stored after each
     watched.step(map, 1, 1)
     map.put(at(16 * watched.steps, 1600), Cell {})
     expect watched.steps <= 200_000
+  }
+}
+
+test "a walk finishes, though each new cell is stored just beyond the last that came" {
+  set_time_limit(120s)
+  var map = GridTable.new()
+  for i in 0..10_000 { map.put(at(i % 2, i / 2), Cell {}) }
+  var watched = Watched.begin(map)
+  while not watched.is_finished {
+    watched.step(map, 1, 1)
+    var point = copy watched.latest else at(0, 0)
+    while map.get(point) is not none { point.x += 1 }
+    map.put(point, Cell {})
+    expect watched.steps <= 140_201
   }
 }
 
