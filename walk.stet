@@ -55,6 +55,8 @@ pub spec fn Walk.has_handed_over(self, before: Walk, map: GridTable, cells: [Loc
 
 // Whether a step has moved forward, and if it had no cells, out of the chain that it began in.
 pub spec fn Walk.has_moved_on(self, before: Walk, map: GridTable, cell_count: Int) -> Bool {
+  opaque
+
   before.next is some(from)
     and @next is some(to)
     and from.0 <= to.0
@@ -116,6 +118,7 @@ pub fn Walk.step(edit self, map: GridTable, max_cells: Limit, max_buckets: Limit
     span = map.round.span_of(from.0)
     allowed: Int? = if buckets_read == 0 { none } else { max_buckets - buckets_read }
     reading = map.chains.read(span.chain, allowed)
+    prove buckets_read > 0 or reading.entries is not none
     buckets_read += reading.buckets_read
     entries = take reading.entries else break
     @next = map.hand_over_chain(entries, span, from, edit cells, max_cells)
