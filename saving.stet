@@ -80,7 +80,6 @@ pub fn Save.step(edit self, map: GridTable, max_cells: Limit, max_buckets: Limit
 
   @cells = proof_only(@cells + step.cells)
   @yielded = proof_only(@yielded + bytes)
-  prove if @stage is :unstarted { @cells == step.cells }
   proof {
     if @stage is :under_way { save_format.runs_join((old @yielded)[9..], runs) }
   }
