@@ -139,6 +139,16 @@ test "the same bytes and seed give the same table, in any pieces" {
   expect save_of(whole) == save_of(bytewise)
 }
 
+test "the limits that a map was saved with don't change the table that's loaded" {
+  map = map_of(square(0, 100))
+  (by_cells, by_tiles) = (save_of(map, 1, 1), save_of(map))
+  expect by_cells.size == 140_015 and by_tiles.size == 41_595
+
+  (first, second) = (load(by_cells, seed: 7), load(by_tiles, seed: 7))
+  expect first.survey() == second.survey() and first.most_touched == 5 and second.most_touched == 5
+  expect save_of(first) == save_of(second)
+}
+
 test "a loaded table counts the stores that loaded it, until it's restarted" {
   var loaded = load(save_of(map_of([at(0, 0), at(16, 0), at(32, 0)])))
   expect loaded.most_touched == 2
@@ -216,6 +226,16 @@ test "a wrong header is refused at once, and for good" {
   expect loader.add("X") fails :not_a_save
   expect loader.add(sample_save()) fails :not_a_save
   expect loader.finish() fails :not_a_save
+}
+
+test "a header in pieces is cut short until its version comes, and a wrong one is refused" {
+  var loader = Loader.new(0)
+  for piece in ["GRID", "", "SAVE"] { expect loader.add(piece) succeeds }
+  unfinished = copy loader
+  expect unfinished.finish() fails :cut_short
+
+  expect loader.add([2]) fails :unknown_version
+  expect loader.finish() fails :unknown_version
 }
 
 // Returns a run whose records all have one surface.

@@ -14,6 +14,46 @@ test "an empty table's save takes one step, and later steps yield nothing" {
     == SaveStep { bytes: [], cell_count: 0, buckets_read: 0, is_finished: true }
 }
 
+test "cells that are next to each other share a run, unless a step ends between them" {
+  map = map_of([at(5, 5), at(0, 1), at(15, 0)])
+  expect save_of(map).size == 47 and save_of(map, max_cells: 1).size == 57
+}
+
+test "a first step with no cells still yields the header" {
+  map = map_of([at(0, 0), at(16, 0), at(32, 0)], seed: 31)
+  var save = Save.new(map)
+  header = concat(["GRIDSAVE", [1]])
+  expect save.step(map, 1, 1)
+    == SaveStep { bytes: header, cell_count: 0, buckets_read: 1, is_finished: false }
+}
+
+test "a finished walk or save still refuses a wrong table, and has nothing more from its own" {
+  map = map_of([at(5, 5), at(0, 1), at(15, 0)])
+  var walk = map.walk(), save = Save.new(map)
+  expect walk.step(map, 256, 4).is_finished and save.step(map, 256, 4).is_finished
+
+  wrong = if each(false, true) { map_of(square(0, 2), seed: 1) } else { GridTable.new() }
+  expect walk.step(wrong, 256, 4) fails WrongTable {}
+  expect save.step(wrong, 256, 4) fails WrongTable {}
+
+  walked = walk.step(map, 256, 4)
+  saved = save.step(map, 256, 4)
+  expect walked.is_finished and walked.cells.is_empty()
+  expect saved.is_finished and saved.cell_count == 0 and saved.bytes.is_empty()
+}
+
+test "a copy of an unfinished save goes on by itself, to the same bytes" {
+  map = map_of(square(0, 100))
+  var save = Save.new(map), first_bytes = List<u8>()
+  for _ in 0..10 { first_bytes.extend(save.step(map, 256, 4).bytes) }
+  var copied = copy save
+
+  whole = save_of(map)
+  expect whole.size == 41_595
+  expect first_bytes + rest_of(edit save, map) == whole
+  expect first_bytes + rest_of(edit copied, map) == whole
+}
+
 test "a save's steps are a walk's" (seed: u64) {
   (max_cells, max_buckets) = each((1, 1), (7, 2), (256, 4))
   var map = map_of(square(-9, 20), seed), is_finished = false, turn = 0

@@ -201,3 +201,12 @@ test "a walk refuses a table with fewer cells than it began on, and can then go 
   expect watched.walk.step(all_but_one, 256, 4) fails WrongTable {}
   watched.finish(map, 256, 4)
 }
+
+test "a tile's cells come row by row, whatever order they were stored in" {
+  var map = GridTable.new()
+  for point in [at(5, 5), at(0, 1), at(15, 0)] { map.put(point, Cell {}) }
+  var walk = map.walk()
+  step = walk.step(map, 256, 4)
+  expect step.cells.map(located => located.point) == [at(15, 0), at(0, 1), at(5, 5)]
+  expect step.is_finished
+}

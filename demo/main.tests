@@ -41,6 +41,22 @@ test "the demo loads the cells that it saved, unless the file is cut short" with
   })
 }
 
+test "a seed always gives the same trip, save and loaded table" with scenarios {
+  set_time_limit(120s)
+  scenarios.run(main, autostart: false, () => {
+    saving = run_command("--cells 100000 --seed 3 --save map").stdout
+    expect numbers_after("cells recorded:", saving) == [100_904, 75_465]
+    expect numbers_after("cells saved:", saving) == [100_306, 470_919]
+    bytes = read_file_bytes("map") else panic("nothing was saved")
+    expect bytes.size == 470_919 and bytes.last_items(4) == [0x5c, 0x4a, 0x73, 0x22]
+
+    loading = run_command("--load map --seed 3").stdout
+    expect numbers_after("cells loaded:", loading) == [100_306]
+    expect numbers_after("buckets:", loading) == [492, 26, 9]
+    expect numbers_after("worst operation:", loading) == [5, 12]
+  })
+}
+
 test "the vacuum makes one decision for each step of its save, and reports them" with scenarios {
   house = House { seed: 1 }
   var vacuum = Vacuum.at_dock(house), steps = 0, bytes = List<u8>()
