@@ -1,25 +1,11 @@
 import random
 import sim
-import ./storage/bucket { Bucket }
-import ./storage/segments { Segments }
-
-fn at(x: Int, y: Int) -> Point { Point { x: i32(x), y: i32(y) } }
-
-// Returns a record that tells one write from another.
-fn numbered(number: Int) -> Cell { Cell { visits: u16(number) } }
-
-// The plain version of the table is a Map. This expects the table to have exactly its entries, and
-// each of them once.
-fn expect_same_cells(map: GridTable, plain: Map<Point, Cell>) {
-  var listed = Map<Point, Cell>()
-  map.each((point, cell) => {
-    expect not listed.has(point)
-    listed[point] = cell
-  })
-
-  expect listed == plain and map.size == plain.size
-  for point, cell in plain { expect map.get(point) == cell }
+import ./helpers/maps {
+  Near, at, colliding_points, in_row_of_tiles, long_column, long_row, map_of, mixed_points,
+  numbered, patch, points_of_every_form, row_of_tiles,
 }
+import ./helpers/plain_map { expect_same_cells, put_in_both }
+import ./helpers/positions { positions_in, positions_written }
 
 test "a lookup returns the last record that was stored" {
   var map = GridTable.new()
@@ -44,10 +30,6 @@ test "the ends of the grid are cells like any other" (seed: u64) {
   expect_same_cells(map, plain)
 }
 
-// The coordinates are few so that steps overlap. A row or a column is enough to cause many splits,
-// and a patch fills tiles past what a line holds.
-type Near = Int where -20 <= it <= 20
-
 type Step =
   | put(Near, Near, Cell)
   | get(Near, Near)
@@ -61,22 +43,17 @@ test "the table agrees with a plain Map" (seed: u64, steps: List<Step>) {
     match step {
       :put(x, y, cell) => put_in_both(edit map, edit plain, at(x, y), cell)
       :get(x, y) => expect map.get(at(x, y)) == plain.get(at(x, y))
-      :patch(x, y, cell) => for i in 0..36 {
-        put_in_both(edit map, edit plain, at(x + i % 6, y + i / 6), cell)
+      :row(y, cell) => for point in long_row(y) { put_in_both(edit map, edit plain, point, cell) }
+      :column(x, cell) => for point in long_column(x) {
+        put_in_both(edit map, edit plain, point, cell)
       }
-      :row(y, cell) => for x in -320..320 by 7 { put_in_both(edit map, edit plain, at(x, y), cell) }
-      :column(x, cell) => for y in -320..320 by 7 {
-        put_in_both(edit map, edit plain, at(x, y), cell)
+      :patch(x, y, cell) => for point in patch(x, y) {
+        put_in_both(edit map, edit plain, point, cell)
       }
     }
   }
 
   expect_same_cells(map, plain)
-}
-
-fn put_in_both(edit map: GridTable, edit plain: Map<Point, Cell>, point: Point, cell: Cell) {
-  expect map.put(point, cell) == plain.get(point)
-  plain[point] = cell
 }
 
 data Found { point: Point }
@@ -104,19 +81,6 @@ test "every cell is there exactly once at each stage of six rounds of splits" (s
     expect map.bucket_count() == number / 2 + 1
     if number % 2 == 0 { expect_same_cells(map, plain) }
   }
-}
-
-// Returns points in tiles whose hashes agree in their low six bits, so that they share one chain
-// until the table has over 64 buckets.
-fn colliding_points(count: Size, seed: u64) -> List<Point> {
-  var points = List<Point>(), x = 0
-  while points.size < count {
-    point = at(x, x / 16 % 16)
-    if hash(key_of(point), seed) % 64 == 0 { points.push(point) }
-    x += 17
-  }
-
-  points
 }
 
 test "a very long chain survives being split and overwritten" (seed: u64) {
@@ -194,38 +158,6 @@ test "a copy of a table shares no cells with it" {
   expect before.get(at(0, 0)) == numbered(1) and map.get(at(0, 0)) == numbered(2)
 }
 
-type Position = head(Int) | spill(Int)
-
-fn GridTable.positions_in(self, chain: Size) -> Set<Position> {
-  var positions = Set<Position>(), next = @chains.heads.at(chain).next()
-  positions.add(:head(chain))
-  while next is some(link) {
-    positions.add(:spill(link))
-    next = @chains.overflow.at(link).next()
-  }
-
-  positions
-}
-
-fn changed_or_new(before: Segments<Bucket>, after: Segments<Bucket>) -> List<Int> {
-  List.filled_by(after.size, i => i).filter(i => i >= before.size or before.at(i) != after.at(i))
-}
-
-// Finds what a change wrote by comparing all of the buckets, and not by asking the table.
-fn positions_written(before: Chains, after: Chains) -> Set<Position> {
-  heads = changed_or_new(before.heads, after.heads)
-  spills = changed_or_new(before.overflow.buckets, after.overflow.buckets)
-  Set.of(heads.map(i => Position.head(i)) + spills.map(i => Position.spill(i)))
-}
-
-// Half of these share one long chain, and the rest are scattered.
-fn mixed_points(seed: u64) -> List<Point> {
-  var points = colliding_points(100, seed) + List.filled_by(100, i => at(-17 * i, -9))
-  var rng = random.new(seed)
-  rng.shuffle(edit points)
-  points
-}
-
 test "an insertion touches the buckets that it reports, and no other chain's" (seed: u64) {
   var map = GridTable.new(seed)
   for point in mixed_points(seed) {
@@ -236,12 +168,12 @@ test "an insertion touches the buckets that it reports, and no other chain's" (s
     own_chains = [before.home(key_of(point)), before.round.next_to_split]
     written = positions_written(before.chains, map.chains)
     for chain in 0..before.bucket_count() {
-      expect own_chains.has(chain) or not written.has_any(before.positions_in(chain))
+      expect own_chains.has(chain) or not written.has_any(positions_in(before.chains, chain))
     }
 
-    var touched = written.union(before.positions_in(own_chains[0]))
+    var touched = written.union(positions_in(before.chains, own_chains[0]))
     if map.bucket_count() > before.bucket_count() {
-      touched.add_all(before.positions_in(own_chains[1]))
+      touched.add_all(positions_in(before.chains, own_chains[1]))
     }
 
     expect map.most_touched == touched.size
@@ -258,7 +190,7 @@ test "adding to a tile splits nothing, and leaves other chains alone" (seed: u64
       map.most_touched = 0
       map.put(point_of(key_of(point), u8(place)), numbered(place))
 
-      own_chain = before.positions_in(before.home(key_of(point)))
+      own_chain = positions_in(before.chains, before.home(key_of(point)))
       written = positions_written(before.chains, map.chains)
       expect own_chain.has_all(written) and written.size <= map.most_touched <= own_chain.size
     }
@@ -270,15 +202,10 @@ test "no lookup can touch more buckets than the table reports" (seed: u64) {
   expect map.most_touched == 1
   for point in mixed_points(seed) {
     map.put(point, Cell {})
-    for chain in 0..map.bucket_count() { expect map.positions_in(chain).size <= map.most_touched }
+    for chain in 0..map.bucket_count() {
+      expect positions_in(map.chains, chain).size <= map.most_touched
+    }
   }
-}
-
-// Returns a table with one cell in each of a row of tiles.
-fn row_of_tiles(count: Size) -> GridTable {
-  var map = GridTable.new()
-  for i in 0..count { map.put(at(16 * i, 0), Cell { dirt: u8(i + 1) }) }
-  map
 }
 
 test "restarting a new table's count leaves it at 1" {
@@ -289,11 +216,12 @@ test "restarting a new table's count leaves it at 1" {
 }
 
 test "a restart forgets earlier stores, and later ones count as usual" {
-  var map = row_of_tiles(3)
+  var map = GridTable.new()
+  for i, point in row_of_tiles(3) { map.put(point, numbered(i + 1)) }
   expect map.most_touched == 2
   map.restart_most_touched()
   expect map.most_touched == 1 and map.bucket_count() == 2
-  for i in 0..3 { expect map.get(at(16 * i, 0)) == Cell { dirt: u8(i + 1) } }
+  for i, point in row_of_tiles(3) { expect map.get(point) == numbered(i + 1) }
 
   for x in [16, 1, 48] {
     map.put(at(x, 0), Cell {})
@@ -307,7 +235,7 @@ test "a restart forgets earlier stores, and later ones count as usual" {
 }
 
 test "a copy of a table has its own count" {
-  var map = row_of_tiles(27)
+  var map = map_of(row_of_tiles(27))
   expect map.most_touched == 4
   var copied = copy map
   map.restart_most_touched()
@@ -319,7 +247,7 @@ test "a copy of a table has its own count" {
 }
 
 test "a restarted count covers a lookup in a long chain, until that chain is split" {
-  var map = row_of_tiles(26)
+  var map = map_of(row_of_tiles(26))
   map.restart_most_touched()
   expect map.survey().chains_by_length == [12, 1] and map.most_touched == 2
 
@@ -398,17 +326,6 @@ test "no density of map takes much memory" {
   expect map.survey().bucket_bytes <= 82 * map.size
 }
 
-// Fills a row of tiles, which are by turns a lone cell and a line, with a block now and then.
-fn points_of_every_form(tiles: Size) -> List<Point> {
-  var points = List<Point>()
-  for tile in 0..tiles {
-    cells = if tile % 100 == 0 { 13 } else { 1 + tile % 2 }
-    for y in 0..cells { points.push(at(16 * tile, y)) }
-  }
-
-  points
-}
-
 const segment_bytes = 256 * 1024
 const block_segment_bytes = 64 * 1024
 const directory_bytes = 4096  // for the four directories and the counts of chains, at these sizes
@@ -453,7 +370,7 @@ fn Shape.point(self, number: Int) -> Point {
   (x, y) = (number % 256 - 128, number / 256 - 128)
   match self {
     :square => at(16 * x, 16 * y)
-    :row => at(16 * number, 0)
+    :row => in_row_of_tiles(number)
     :column => at(0, -16 * number)
     :diagonal => at(16 * number, 16 * number)
     :lattice => at(128 * x, 128 * y)

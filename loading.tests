@@ -1,7 +1,7 @@
-import crc
 import sim
 import ./gridtable { Cell, Point, Save, WrongTable }
-import ./samples { at, load, map_of, rest_of, sample_map, sample_save, save_of, square }
+import ./helpers/maps { at, in_row_of_tiles, map_of, row_of_tiles, square }
+import ./helpers/saves { forged_run, load, rest_of, sample_map, sample_save, save_of, sealed }
 
 fn cells_of(map: GridTable) -> Map<Point, Cell> {
   var cells = Map<Point, Cell>()
@@ -86,7 +86,7 @@ test "a save has each record as it was at its own step" {
 }
 
 test "a table that's loaded under its old seed is within a steering budget, and goes on growing" {
-  points = List.filled_by(20_000, i => at(16 * i, 0))
+  points = row_of_tiles(20_000)
   var loaded = load(save_of(map_of(points)))
   expect loaded.most_touched <= 10 and loaded.bucket_count() == 10_000
 
@@ -101,12 +101,12 @@ fn save_of_growing_row(take map: GridTable) -> List<u8> {
     step = save.step(map, 256, 4)
     bytes.extend(step.bytes)
     if step.is_finished { return bytes }
-    for _ in 0..50 { map.put(at(16 * map.size, 0), Cell {}) }
+    for _ in 0..50 { map.put(in_row_of_tiles(map.size), Cell {}) }
   }
 }
 
 test "a save that its map outgrew loads within a budget, also if that map had been loaded" {
-  row = map_of(List.filled_by(1000, i => at(16 * i, 0)))
+  row = map_of(row_of_tiles(1000))
   expect load(save_of_growing_row(row)).most_touched <= 12
   expect load(save_of_growing_row(load(save_of(row)))).most_touched <= 12
 }
@@ -121,11 +121,11 @@ test "a map that's saved as it grows loads within a budget under one seed, time 
   seed: u64,
   growths: [Growth; 4],
 ) {
-  var map = map_of(List.filled_by(100, i => at(16 * i, -1)), seed)
+  var map = map_of(row_of_tiles(100, y: -1), seed)
   for row, growth in growths {
     var save = Save.new(map)
     first = save.step(map, map.size * (100 - growth.unsaved) / 100, Int.max_value())
-    for i in 0..1000 * growth.tiles { map.put(at(16 * i, 16 * row), Cell {}) }
+    for point in row_of_tiles(1000 * growth.tiles, y: 16 * row) { map.put(point, Cell {}) }
     map = load(first.bytes + rest_of(edit save, map), seed)
     expect map.most_touched <= 12 and map.survey().chains_by_length.size <= 6
   }
@@ -133,7 +133,7 @@ test "a map that's saved as it grows loads within a budget under one seed, time 
 
 test "the same bytes and seed give the same table, in any pieces" {
   seed: u64 = each(0, 7)
-  bytes = save_of_growing_row(map_of(List.filled_by(1000, i => at(16 * i, 0))))
+  bytes = save_of_growing_row(map_of(row_of_tiles(1000)))
   (whole, bytewise) = (load(bytes, seed, bytes.size), load(bytes, seed, 1))
   expect whole.survey() == bytewise.survey() and whole.most_touched == bytewise.most_touched
   expect save_of(whole) == save_of(bytewise)
@@ -150,7 +150,7 @@ test "the limits that a map was saved with don't change the table that's loaded"
 }
 
 test "a loaded table counts the stores that loaded it, until it's restarted" {
-  var loaded = load(save_of(map_of([at(0, 0), at(16, 0), at(32, 0)])))
+  var loaded = load(save_of(map_of(row_of_tiles(3))))
   expect loaded.most_touched == 2
   loaded.restart_most_touched()
   expect loaded.most_touched == 1
@@ -177,7 +177,7 @@ test "a walk refuses a table that was loaded from its own" {
 test "points that collide in a loaded table are scattered if it's loaded with another seed" {
   bytes = if each(false, true) { sample_save() } else { save_of(GridTable.new()) }
   var probed = load(bytes, seed: 0)
-  for i in 0..20_000 { probed.put(at(16 * i, 0), Cell {}) }
+  for point in row_of_tiles(20_000) { probed.put(point, Cell {}) }
   var walk = probed.walk(), known = load(bytes, seed: 0), secret = load(bytes, seed: 7)
   for located in walk.step(probed, 200, Int.max_value()).cells {
     known.put(located.point, located.cell)
@@ -238,19 +238,6 @@ test "a header in pieces is cut short until its version comes, and a wrong one i
   expect loader.finish() fails :unknown_version
 }
 
-// Returns a run whose records all have one surface.
-fn forged_run(x: Int, y: Int, count: Int, surface: u8 = 0) -> List<u8> {
-  var bytes = concat([u16(count).le_bytes(), u32.wrap(x).le_bytes(), u32.wrap(y).le_bytes()])
-  for _ in 0..count { bytes.extend([surface, 0, 0, 0]) }
-  bytes
-}
-
-// Gives any bytes a header and a true checksum, as someone who means harm could.
-fn sealed(runs: [u8]) -> List<u8> {
-  bytes = concat(["GRIDSAVE", [1], runs, [0, 0]])
-  concat([bytes, crc.crc32(0, bytes).le_bytes()])
-}
-
 test "a true checksum doesn't excuse a cell given twice, a bad surface or a run past its tile" {
   apart = forged_run(0, 0, 5) + forged_run(99, 0, 1)
   expect load(sealed(apart + forged_run(5, 0, 251, 3))).size == 257
@@ -269,6 +256,6 @@ test "no runs crash the loader" (runs: List<(i32, i32, u8)>, noise: List<u8>) {
 // Thirteen cells are the fewest that need a block, and the table's first segments take 832 KB.
 test "a loader's memory is in proportion to its input" {
   cells_in_tile = each(1, 2, 13, 25, 256)
-  bytes = sealed(List.filled_by(1500, i => i).flat_map(i => forged_run(16 * i, 0, cells_in_tile)))
+  bytes = sealed(row_of_tiles(1500).flat_map(point => forged_run(point.x, point.y, cells_in_tile)))
   expect sim.bytes_allocated(() => { _ = load(bytes) }) <= 24 * bytes.size + 900_000
 }

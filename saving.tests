@@ -1,5 +1,6 @@
 import ./gridtable { Cell }
-import ./samples { at, load, map_of, rest_of, sample_map, sample_save, save_of, square }
+import ./helpers/maps { at, in_row_of_tiles, map_of, row_of_tiles, square }
+import ./helpers/saves { load, rest_of, sample_map, sample_save, save_of }
 
 test "a save has the bytes that the format gives" { expect save_of(sample_map()) == sample_save() }
 
@@ -20,7 +21,7 @@ test "cells that are next to each other share a run, unless a step ends between 
 }
 
 test "a first step with no cells still yields the header" {
-  map = map_of([at(0, 0), at(16, 0), at(32, 0)], seed: 31)
+  map = map_of(row_of_tiles(3), seed: 31)
   var save = Save.new(map)
   header = concat(["GRIDSAVE", [1]])
   expect save.step(map, 1, 1)
@@ -65,12 +66,12 @@ test "a save's steps are a walk's" (seed: u64) {
     expect saved.is_finished == walked.is_finished
     is_finished = saved.is_finished
     turn += 1
-    map.put(at(16 * turn, 99), Cell {})
+    map.put(in_row_of_tiles(turn, y: 99), Cell {})
   }
 }
 
 test "restarts change nothing that a walk or a save hands over" {
-  unrestarted = map_of(List.filled_by(each(27, 26, 300), i => at(16 * i, 0)))
+  unrestarted = map_of(row_of_tiles(each(27, 26, 300)))
   var map = copy unrestarted, is_finished = false
   var walk = map.walk(), plain_walk = unrestarted.walk()
   var save = Save.new(map), plain_save = Save.new(unrestarted)
@@ -149,7 +150,7 @@ fn keeps_up(
 test "a save keeps up with a strip that gains a column at each step, and with a sparse row" {
   set_time_limit(120s)
   expect keeps_up(0, cells: 1_000_000, rate: 2000, max_steps: 2000, i => at(i / 2000, i % 2000))
-  expect keeps_up(0, cells: 1000, rate: 100, max_steps: 50, i => at(16 * i, 0))
+  expect keeps_up(0, cells: 1000, rate: 100, max_steps: 50, i => in_row_of_tiles(i))
 }
 
 type Hundreds = Int where 0 <= it <= 100

@@ -1,4 +1,9 @@
 import sim
+import ./helpers/maps {
+  Near, at, in_row_of_tiles, long_row, mixed_points, numbered, patch, points_of_every_form,
+  row_of_tiles,
+}
+import ./helpers/positions { positions_in }
 
 // Takes a walk's steps, and holds each to the ticket's promises by the table's other methods.
 type Watched {
@@ -20,7 +25,7 @@ fn Watched.step(edit self, map: GridTable, max_cells: Limit, max_buckets: Limit)
   first_chain = if @walk.next is some(next) { map.round.span_of(next.0).chain } else { 0 }
   step = @walk.step(map, max_cells, max_buckets)
   expect step.cells.size <= max_cells and step.buckets_read <= max(max_buckets, map.most_touched)
-  expect step.buckets_read <= max(max_buckets, map.positions_in(first_chain).size)
+  expect step.buckets_read <= max(max_buckets, positions_in(map.chains, first_chain).size)
   if @is_finished {
     expect step == WalkStep { cells: [], buckets_read: 0, is_finished: true }
   }
@@ -73,11 +78,11 @@ test "a walk keeps its place in a tile that changes form" (seed: u64) {
 
 test "a walk of one cell a step finishes, though a new tile is stored after each" {
   var map = GridTable.new()
-  for i in 0..10_000 { map.put(at(16 * i, 0), Cell {}) }
+  for point in row_of_tiles(10_000) { map.put(point, Cell {}) }
   var watched = Watched.begin(map)
   while not watched.is_finished {
     watched.step(map, 1, 1)
-    map.put(at(16 * watched.steps, 1600), Cell {})
+    map.put(in_row_of_tiles(watched.steps, y: 1600), Cell {})
     expect watched.steps <= 200_000
   }
 }
@@ -149,8 +154,8 @@ test "several walks at once keep their promises, between any stores" (
   for turn in turns {
     match turn {
       :put(x, y, cell) => map.put(at(x, y), cell)
-      :row(y, cell) => for x in -320..320 by 7 { map.put(at(x, 4 * y), cell) }
-      :patch(x, y, cell) => for i in 0..36 { map.put(at(x + i % 6, y + i / 6), cell) }
+      :row(y, cell) => for point in long_row(4 * y) { map.put(point, cell) }
+      :patch(x, y, cell) => for point in patch(x, y) { map.put(point, cell) }
       :restart => map.restart_most_touched()
       :begin(walker) => walkers[walker] = Watched.begin(map)
       :advance(walker, cells, buckets) => walkers[walker].step(map, cells, buckets)

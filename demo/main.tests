@@ -1,5 +1,6 @@
-import crc
 import server/scenarios { check_all_or_nothing, read_file_bytes, run_command, write_file }
+import ../helpers/maps { row_of_tiles }
+import ../helpers/saves { forged_run, sealed }
 
 test "the demo compares the worst operation with the budget" with scenarios {
   scenarios.run(main, autostart: false, () => {
@@ -126,17 +127,9 @@ fn colliding_corners(count: Size, seed: u64) -> List<Point> {
   corners
 }
 
-// Writes a save from the format, with a run of one floor cell for each point.
-fn forged_save(points: [Point]) -> List<u8> {
-  var bytes = concat(["GRIDSAVE", [1]])
-  for point in points {
-    bytes.put_le16(1)
-    for word in [u32.wrap(point.x), u32.wrap(point.y), 0] { bytes.put_le32(word) }
-  }
-
-  bytes.put_le16(0)
-  bytes.put_le32(crc.crc32(0, bytes))
-  bytes
+// Returns a save with a run of one floor cell for each point.
+fn save_with_cells_at(points: [Point]) -> List<u8> {
+  sealed(points.flat_map(point => forged_run(point.x, point.y, 1)))
 }
 
 test "a save of points that collide under the driving seed loads within the budget" with scenarios {
@@ -147,7 +140,7 @@ test "a save of points that collide under the driving seed loads within the budg
   expect piled.most_touched >= 250
 
   scenarios.run(main, autostart: false, () => {
-    write_file("map", forged_save(corners))
+    write_file("map", save_with_cells_at(corners))
     loading = run_command("--load map")
     expect numbers_after("cells loaded:", loading.stdout) == [corners.size]
     expect loading.exit_code == 0
@@ -157,9 +150,7 @@ test "a save of points that collide under the driving seed loads within the budg
   })
 }
 
-fn save_of_a_long_row() -> List<u8> {
-  forged_save(List.filled_by(5000, i => Point { x: i32(16 * i), y: 0 }))
-}
+fn save_of_a_long_row() -> List<u8> { save_with_cells_at(row_of_tiles(5000)) }
 
 // Points can be chosen against any seed that's fixed, or that follows from the file.
 test "with no seed, loads of one file don't all arrange it the same way" with scenarios {

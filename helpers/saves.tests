@@ -1,22 +1,8 @@
-// Maps and saves that the tests of saving and loading share.
+// Makes, forges and loads saves for the tests.
 import codec
-import ./gridtable { Cell, GridTable, Loader, Point, Save, Surface }
-
-pub fn at(x: Int, y: Int) -> Point { Point { x: i32(x), y: i32(y) } }
-
-// Returns a table with a record of its own at each point.
-pub fn map_of(points: [Point], seed: u64 = 0) -> GridTable {
-  var map = GridTable.new(seed)
-  for i, point in points {
-    map.put(point, Cell { surface: Surface.all[i % 4], dirt: u8.wrap(i / 4), visits: u16.wrap(i) })
-  }
-
-  map
-}
-
-pub fn square(low: Int, side: Int) -> List<Point> {
-  List.filled_by(side * side, i => at(low + i % side, low + i / side))
-}
+import crc
+import ../gridtable { Cell, GridTable, Loader, Save }
+import ./maps { at }
 
 pub fn save_of(map: GridTable, max_cells: Int = 256, max_buckets: Int = 4) -> List<u8> {
   var save = Save.new(map)
@@ -57,4 +43,17 @@ pub fn sample_map() -> GridTable {
 pub fn sample_save() -> List<u8> {
   runs = "0200ffffffff10000000" + "01500201" + "03ffffff" + "0100f2ffffff11000000" + "00000000"
   concat(["GRIDSAVE", codec.from_hex("01" + runs + "0000" + "3a3d9101") else panic("it's hex")])
+}
+
+// Returns a run whose records all have one surface.
+pub fn forged_run(x: Int, y: Int, count: Int, surface: u8 = 0) -> List<u8> {
+  var bytes = concat([u16(count).le_bytes(), u32.wrap(x).le_bytes(), u32.wrap(y).le_bytes()])
+  for _ in 0..count { bytes.extend([surface, 0, 0, 0]) }
+  bytes
+}
+
+// Gives any bytes a header and a true checksum, as someone who means harm could.
+pub fn sealed(runs: [u8]) -> List<u8> {
+  bytes = concat(["GRIDSAVE", [1], runs, [0, 0]])
+  concat([bytes, crc.crc32(0, bytes).le_bytes()])
 }
