@@ -1,14 +1,9 @@
 // Fills a built table with five million cells, overwrites a third of them and reads them all back.
 import gridtable { Cell, GridTable, Point }
+import ./checks { check }
 
 const count = 5_000_000
 const width = 2500
-
-data Wrong { what: Text }
-
-fn check(holds: Bool, what: Str) {
-  if not holds { fail Wrong { what } }
-}
 
 // The cells are `gap` apart, in rows and columns.
 data Layout { gap: Int }

@@ -1,15 +1,10 @@
 // Maps twenty million cells along a wandering path, and checks every answer against a plain Map.
 import gridtable { Cell, GridTable, Point }
 import random
+import ./checks { check }
 
 const count = 20_000_000
 const headings = [(1, 0), (0, 1), (-1, 0), (0, -1)]
-
-data Wrong { what: Text }
-
-fn check(holds: Bool, what: Str) {
-  if not holds { fail Wrong { what } }
-}
 
 type Both { map: GridTable, plain: Map<Point, Cell> }
 

@@ -1,13 +1,8 @@
 // Saves maps of millions of cells while they grow, loads them again, and compares every record.
 import gridtable { Cell, GridTable, Loader, Point, Save }
+import ./checks { check }
 
 const side = 2048
-
-data Wrong { what: Text }
-
-fn check(holds: Bool, what: Str) {
-  if not holds { fail Wrong { what } }
-}
 
 // The square's cells are `gap` apart. If `grows`, a new tile is stored after each step.
 fn save_and_load(gap: Int, grows: Bool, max_bytes_per_cell: Int) {
