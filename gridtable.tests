@@ -4,12 +4,21 @@ import ./helpers/maps { at, colliding_points, mixed_points, numbered }
 import ./helpers/plain_map { expect_same_cells, put_in_both }
 import ./helpers/positions { positions_in, positions_written }
 
+// Stores a cell, and returns what the table counts for that call alone. A restart won't do, since
+// it starts at the longest chain, which would hide any lower count. So this sets the count to 0,
+// which breaks the table's claim that it covers every chain. That's harmless in these tests: claims
+// never run, and `put` only reads the count to raise it.
+fn GridTable.count_one_put(edit self, point: Point, cell: Cell) -> Int {
+  @most_touched = 0
+  @put(point, cell)
+  @most_touched
+}
+
 test "an insertion touches the buckets that it reports, and no other chain's" (seed: u64) {
   var map = GridTable.new(seed)
   for point in mixed_points(seed) {
     before = map
-    map.most_touched = 0
-    map.put(point, Cell {})
+    reported = map.count_one_put(point, Cell {})
 
     own_chains = [before.home(key_of(point)), before.round.next_to_split]
     written = positions_written(before.chains, map.chains)
@@ -22,7 +31,7 @@ test "an insertion touches the buckets that it reports, and no other chain's" (s
       touched.add_all(positions_in(before.chains, own_chains[1]))
     }
 
-    expect map.most_touched == touched.size
+    expect reported == touched.size
   }
 }
 
@@ -33,12 +42,11 @@ test "adding to a tile splits nothing, and leaves other chains alone" (seed: u64
   for point in points.first_items(5) {
     for place in 0..14 {
       before = map
-      map.most_touched = 0
-      map.put(point_of(key_of(point), u8(place)), numbered(place))
+      reported = map.count_one_put(point_of(key_of(point), u8(place)), numbered(place))
 
       own_chain = positions_in(before.chains, before.home(key_of(point)))
       written = positions_written(before.chains, map.chains)
-      expect own_chain.has_all(written) and written.size <= map.most_touched <= own_chain.size
+      expect own_chain.has_all(written) and written.size <= reported <= own_chain.size
     }
   }
 }
