@@ -87,7 +87,7 @@ test "restarts change nothing that a walk or a save hands over" {
   }
 }
 
-test "no map takes over 16 bytes a cell, at any limit" {
+test "no save takes over 14 bytes a cell, plus 15, at any limit" {
   gap = each(1, 2, 7, 17)
   map = map_of(List.filled_by(900, i => at(i % 30 * gap, i / 30 * gap)))
   expect save_of(map, each(1, 2, 256)).size <= 14 * map.size + 15

@@ -5,7 +5,8 @@ import ./helpers/maps {
 }
 import ./helpers/positions { positions_in }
 
-// Takes a walk's steps, and holds each to the ticket's promises by the table's other methods.
+// Takes a walk's steps, and checks each against the table's other methods: it keeps its limits and
+// the bound on steps, no cell comes twice or with a stale record, and none is missed by the end.
 type Watched {
   walk: Walk,
   at_start: List<Point>,
@@ -144,7 +145,7 @@ type Turn =
   | begin(Walker)
   | advance(Walker, SmallLimit, SmallLimit)
 
-test "several walks at once keep their promises, between any stores" (
+test "several walks at once each get every cell, within their limits, between any stores" (
   seed: u64,
   turns: List<Turn>,
 ) {

@@ -132,7 +132,9 @@ fn save_with_cells_at(points: [Point]) -> List<u8> {
   sealed(points.flat_map(point => forged_run(point.x, point.y, 1)))
 }
 
-test "a save of points that collide under the driving seed loads within the budget" with scenarios {
+// A loaded table has a hash of its own, so even the seed that the points were chosen against is
+// safe. This would pass if `--load` had a fixed seed. It's the next test that shows it doesn't.
+test "points that pile up in a new table load within the budget, under any seed" with scenarios {
   set_time_limit(120s)
   corners = colliding_corners(each(1000, 100_000), seed: 1)
   var piled = GridTable.new(1)
@@ -143,7 +145,7 @@ test "a save of points that collide under the driving seed loads within the budg
     write_file("map", save_with_cells_at(corners))
     loading = run_command("--load map")
     expect numbers_after("cells loaded:", loading.stdout) == [corners.size]
-    expect loading.exit_code == 0
+    expect loading.exit_code == 0 and run_command("--load map --seed 1").exit_code == 0
 
     seeded = run_command("--load map --seed 77")
     expect seeded.exit_code == 0 and run_command("--load map --seed 77").stdout == seeded.stdout

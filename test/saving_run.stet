@@ -12,7 +12,6 @@ fn save_and_load(gap: Int, grows: Bool, max_bytes_per_cell: Int) {
     map.put(point, Cell { dirt: u8(number >> 16), visits: u16.wrap(number) })
   }
 
-  // The seed is the old one, which is the hardest on a loader.
   var save = Save.new(map), loader = Loader.new(0), cells = 0, bytes = 0, steps = 0
   loop {
     step = save.step(map, 256, 4)
