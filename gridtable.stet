@@ -10,7 +10,7 @@ part walk, proofs/walk, proofs/progress
 import ./grid {
   Key, Packed, Place, blank, is_corner, key_of, pack, place_of, point_of, times_listed, unpack,
 }
-import ./hashing { Round, Span, hash, rank_of }
+import ./hashing { Round, Salt, Span, hash, rank_of }
 import ./index { Index }
 import ./loading
 import ./recent { Recent }
@@ -44,7 +44,7 @@ pub type GridTable {
   // The most buckets that any one `get` or `put` has read or written, since any last restart. A
   // lookup needn't update it, since it reads one chain, and this is never below the longest.
   pub readonly most_touched: Int,
-  seed: u64,
+  salt: Salt,
   round: Round,
   chains: Chains,
   tiles: Tiles,
@@ -55,7 +55,7 @@ pub type GridTable {
   claim @chains.heads.size == @round.bucket_count()
   claim @tile_count <= max_load * @chains.heads.size
   claim @tile_count == @index.size()
-  claim @index.matches_chains(@chains, @round, @seed)
+  claim @index.matches_chains(@chains, @round, @salt)
   claim @index.matches_tiles(@tiles)
   claim @index.matches_recent(@recent)
   claim @index.has_only_corners()
@@ -65,10 +65,16 @@ pub type GridTable {
 pub fn GridTable.new(seed: u64 = 0) -> GridTable {
   claim result.size == 0 and every point: Point { result.get(point) is none }
 
+  GridTable.salted(Salt(seed))
+}
+
+internal fn GridTable.salted(salt: Salt) -> GridTable {
+  claim result.size == 0 and every point: Point { result.get(point) is none }
+
   GridTable {
     size: 0,
     most_touched: 1,
-    seed,
+    salt,
     round: Round.first(),
     chains: Chains.new(),
     tiles: Tiles.new(),
@@ -91,7 +97,7 @@ pub inline fn GridTable.get(self, point: Point) -> Cell? {
   if @recent.block_of(key) is some(block) { return unpack(@tiles.blocks.get(block, place)) }
 
   tile = @chains.get(@home(key), key)
-  proof index.a_search_finds_the_tile(@index, @chains, @round, @seed, key, tile)
+  proof index.a_search_finds_the_tile(@index, @chains, @round, @salt, key, tile)
   unpack(@tiles.get(try tile, place))
 }
 
@@ -121,7 +127,7 @@ pub inline fn GridTable.put(edit self, point: Point, cell: Cell) -> ignorable Ce
   claim terminates
 
   // So a walk that began before it can go on.
-  claim @seed == old @seed
+  claim @salt == old @salt
 
   key = key_of(point)
   place = place_of(point)
@@ -157,7 +163,7 @@ fn GridTable.put_by_hash(edit self, key: Key, place: Place, cell: Packed) -> Pac
 
   home = @home(key)
   search = @chains.search(home, key)
-  proof index.a_search_finds_the_tile(@index, @chains, @round, @seed, key, search.found?.tile)
+  proof index.a_search_finds_the_tile(@index, @chains, @round, @salt, key, search.found?.tile)
   is_dense = @size > dense_average * @tile_count
   var tile = copy search.found?.tile else @tiles.add(place, is_dense)
   replaced = @tiles.put(edit tile, place, cell)
@@ -174,17 +180,17 @@ fn GridTable.put_by_hash(edit self, key: Key, place: Place, cell: Packed) -> Pac
     @tile_count += 1
   }
 
-  proof index.a_put_changes_one_entry(old @index, old @chains, @chains, @round, @seed, key, tile)
+  proof index.a_put_changes_one_entry(old @index, old @chains, @chains, @round, @salt, key, tile)
   proof storing_touches_one_chain(old @chains, @chains, home)
   if @tile_count > max_load * @round.bucket_count() {
     spec unsplit = @chains
-    length = @chains.split(@round.next_to_split, stored => @round.moves(hash(stored, @seed)))
+    length = @chains.split(@round.next_to_split, stored => @round.moves(hash(stored, @salt)))
 
     // If the tile went into the chain that's split, then only the new head hasn't been counted.
     touched += if home == @round.next_to_split { 1 } else { length + 1 }
     @round = @round.after_split()
     proof a_split_touches_one_more(old @chains, unsplit, @chains, home, old @round.next_to_split)
-    proof index.a_split_strands_no_tile(@index, unsplit, old @round, @chains, @round, @seed)
+    proof index.a_split_strands_no_tile(@index, unsplit, old @round, @chains, @round, @salt)
   }
 
   @most_touched = max(@most_touched, touched)
@@ -256,7 +262,7 @@ pub fn GridTable.survey(self) -> Survey {
   }
 }
 
-fn GridTable.home(self, key: Key) -> Size { @round.home(hash(key, @seed)) }
+fn GridTable.home(self, key: Key) -> Size { @round.home(hash(key, @salt)) }
 
 // Whether a change has kept every chain but a key's own and any that it has split, and
 // `most_touched` covers those two along with every other bucket that's new or different.

@@ -2,9 +2,13 @@
 import splitmix
 import ./grid { Key }
 
+// What a table hashes by. "Seed" only ever means the number that a caller gives. A new table's salt
+// is its seed, but a loaded table's comes from its seed and its tiles together.
+pub type Salt = distinct u64
+
 // Scatters the tiles at random. Every bit has to be mixed with every other, since a map's keys are
 // regular, and cheaper hashes make long chains at some spacings.
-pub fn hash(key: Key, seed: u64) -> u64 { splitmix.mix(u64(key) ^ seed) }
+pub fn hash(key: Key, salt: Salt) -> u64 { splitmix.mix(u64(key) ^ u64(salt)) }
 
 // A round ends with twice its width in buckets, which has to be a Size. Saying so here spares each
 // lookup two guards.

@@ -34,6 +34,6 @@ test "the spans cover every rank, with each chain once" (splits: u8) {
 test "a hash's rank is in the span of its home" (key: u64, splits: u8) {
   var round = Round.first()
   for _ in 0..splits { round = round.after_split() }
-  hashed = hash(Key(key), 0)
+  hashed = hash(Key(key), Salt(0))
   expect round.span_of(rank_of(hashed)).chain == round.home(hashed)
 }

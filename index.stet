@@ -3,7 +3,7 @@
 // GridTable claims that its chains, its tiles and its recent blocks each match this index, and the
 // lemmas here show that each step of a `put` keeps that true.
 import ./grid { Key, Packed, Place, blank, is_corner }
-import ./hashing { Round, hash }
+import ./hashing { Round, Salt, hash }
 import ./recent { Recent }
 import ./storage/bucket { Entry }
 import ./storage/chains { Chains }
@@ -26,12 +26,12 @@ pub spec fn Index.cell_at(self, tiles: Tiles, key: Key, place: Place) -> Packed 
 }
 
 // Each tile is in its home chain exactly once, and the chains hold nothing else.
-pub spec fn Index.matches_chains(self, chains: Chains, round: Round, seed: u64) -> Bool {
+pub spec fn Index.matches_chains(self, chains: Chains, round: Round, salt: Salt) -> Bool {
   opaque
 
   every chain in 0..round.bucket_count() {
     every entry: Entry {
-      is_home = round.home(hash(entry.key, seed)) == chain
+      is_home = round.home(hash(entry.key, salt)) == chain
       chains.copies(chain, entry) == Int(is_home and @get(entry.key) == entry.tile)
     }
   }
@@ -83,13 +83,13 @@ pub proof fn a_search_finds_the_tile(
   index: Index,
   chains: Chains,
   round: Round,
-  seed: u64,
+  salt: Salt,
   key: Key,
   found: Tile?,
 ) {
-  spec home = round.home(hash(key, seed))
+  spec home = round.home(hash(key, salt))
 
-  require index.matches_chains(chains, round, seed), chains.holds(home, key, found)
+  require index.matches_chains(chains, round, salt), chains.holds(home, key, found)
 
   claim found == index.get(key)
 
@@ -132,13 +132,13 @@ pub proof fn a_put_changes_one_entry(
   before: Chains,
   after: Chains,
   round: Round,
-  seed: u64,
+  salt: Salt,
   key: Key,
   tile: Tile,
 ) {
-  spec home = round.home(hash(key, seed))
+  spec home = round.home(hash(key, salt))
 
-  require index.matches_chains(before, round, seed), before.heads.size == round.bucket_count()
+  require index.matches_chains(before, round, salt), before.heads.size == round.bucket_count()
   require after.keeps_all_but(before, home)
   require every entry: Entry {
     is_replaced = entry.key == key and index.get(key) == entry.tile
@@ -146,7 +146,7 @@ pub proof fn a_put_changes_one_entry(
       == before.copies(home, entry) - Int(is_replaced) + Int(entry == Entry { key, tile })
   }
 
-  claim index.with_tile(key, tile).matches_chains(after, round, seed)
+  claim index.with_tile(key, tile).matches_chains(after, round, salt)
 }
 
 pub proof fn a_split_strands_no_tile(
@@ -155,19 +155,19 @@ pub proof fn a_split_strands_no_tile(
   round: Round,
   after: Chains,
   next_round: Round,
-  seed: u64,
+  salt: Salt,
 ) {
-  require index.matches_chains(before, round, seed), before.heads.size == round.bucket_count()
+  require index.matches_chains(before, round, salt), before.heads.size == round.bucket_count()
   require after.keeps_all_but(before, round.next_to_split)
   require every entry: Entry {
-    after.has_dealt(before, round.next_to_split, entry, round.moves(hash(entry.key, seed)))
+    after.has_dealt(before, round.next_to_split, entry, round.moves(hash(entry.key, salt)))
   }
 
   require next_round.bucket_count() == round.bucket_count() + 1
   require every hashed: u64 { next_round.home(hashed) == round.home_after_split(hashed) }
 
-  claim index.matches_chains(after, next_round, seed)
+  claim index.matches_chains(after, next_round, salt)
 
-  unfold index.matches_chains(before, round, seed)
-  unfold index.matches_chains(after, next_round, seed)
+  unfold index.matches_chains(before, round, salt)
+  unfold index.matches_chains(after, next_round, salt)
 }

@@ -1,6 +1,7 @@
 // Makes a table from a save, once all of it has come and been checked.
 import siphash
 import ./gridtable { GridTable, Located }
+import ./hashing { Salt }
 import ./save_format {
   LoadError, Run, check_header, find_runs, is_sealed, runs_of, times_found, times_saved,
 }
@@ -36,7 +37,7 @@ pub fn Loader.finish(take self) -> GridTable fails LoadError {
   var runs = find_runs(@bytes)
   runs.sort_by(run => u64(run.key))
 
-  var map = GridTable.new(table_seed(@seed, runs))
+  var map = GridTable.salted(salt_for(@seed, runs))
   for i, run in runs {
     // The table has just the cells of the runs so far, and none of them came twice.
     invariant every located: Located {
@@ -58,16 +59,16 @@ pub fn Loader.finish(take self) -> GridTable fails LoadError {
 }
 
 // A save gets only the new tiles that are ahead of its walk, so they crowd into a few chains under
-// the hash that it was made with. That may itself be a loaded table's, so each set of tiles needs a
-// hash of its own. The loader's seed is the key, which keeps the result as secret as that is.
-fn table_seed(loader_seed: u64, sorted_runs: [Run]) -> u64 {
-  var secret: [u8; 16] = [0; 16], seed = loader_seed
-  secret.store_le64(0, loader_seed)
+// the salt that it was made with. That may itself be a loaded table's, so each set of tiles needs a
+// salt of its own. The seed is SipHash's key, which keeps the salt as secret as the seed is.
+fn salt_for(seed: u64, sorted_runs: [Run]) -> Salt {
+  var secret: [u8; 16] = [0; 16], digest = seed
+  secret.store_le64(0, seed)
   for i, run in sorted_runs {
     if i == 0 or run.key != sorted_runs[i - 1].key {
-      seed = siphash.siphash13(secret, seed, u64(run.key).le_bytes())
+      digest = siphash.siphash13(secret, digest, u64(run.key).le_bytes())
     }
   }
 
-  seed
+  Salt(digest)
 }

@@ -1,6 +1,6 @@
 // Hands over a table's cells a few at a time, while the table goes on changing.
 //
-// The seed puts every point of the grid in one fixed order, which no store or split can change. A
+// The salt puts every point of the grid in one fixed order, which no store or split can change. A
 // walk is only a cursor in that order, and each step hands over the cells that it moves past.
 part of gridtable
 
@@ -12,13 +12,13 @@ pub type Limit = Int where it >= 1
 type Cursor = (u64, u64, Place)
 
 // `next` is none once the walk has finished.
-pub type Walk { seed: u64, size_at_start: Size, next: Cursor? }
+pub type Walk { salt: Salt, size_at_start: Size, next: Cursor? }
 
 pub data WalkStep { cells: List<Located>, buckets_read: Int, is_finished: Bool }
 
-// A step was given a table with another seed, in whose order the walk's cursor means nothing, or
-// one with fewer cells than the walk began on. A table never loses a cell, so that can't be its
-// own.
+// A step was given a table that can't be its own. Either it has fewer cells than the walk began on,
+// and no table loses any, or it has another hash, in whose order the walk's cursor means nothing.
+// A loaded table has a hash of its own, whatever seed it was loaded with.
 pub data WrongTable {}
 
 WrongTable is Shown {
@@ -30,19 +30,23 @@ pub fn GridTable.walk(self) -> Walk {
   claim result.is_for(self) and every point: Point { not result.has_passed(point) }
   claim never allocates
 
-  Walk { seed: @seed, size_at_start: @size, next: (0, 0, 0) }
+  Walk { salt: @salt, size_at_start: @size, next: (0, 0, 0) }
 }
 
-pub spec fn GridTable.has_same_hash(self, other: GridTable) -> Bool { @seed == other.seed }
-
+// The test for the right table.
 pub spec fn Walk.is_for(self, map: GridTable) -> Bool {
-  @seed == map.seed and @size_at_start <= map.size
+  @has_hash_of(map) and @size_at_start <= map.size
 }
+
+spec fn Walk.has_hash_of(self, map: GridTable) -> Bool { @salt == map.salt }
+
+// Lets a claim ask that of two tables, since a salt is private.
+pub spec fn GridTable.has_same_hash(self, other: GridTable) -> Bool { @walk().has_hash_of(other) }
 
 pub spec fn Walk.has_finished(self) -> Bool { @next is none }
 
 pub spec fn Walk.has_passed(self, point: Point) -> Bool {
-  is_before(cursor_of(point, @seed), @next)
+  is_before(cursor_of(point, @salt), @next)
 }
 
 // Whether these are just the cells that a step has passed, once each, with their present records.
@@ -100,7 +104,7 @@ pub fn Walk.step(edit self, map: GridTable, max_cells: Limit, max_buckets: Limit
     result.cells.size == max_cells or result.buckets_read >= max_buckets
   }
 
-  if map.seed != @seed or map.size < @size_at_start { fail WrongTable {} }
+  if map.salt != @salt or map.size < @size_at_start { fail WrongTable {} }
 
   var cells = List<Located>(), buckets_read = 0
   while @next is some(from) and cells.size < max_cells and buckets_read < max_buckets {
@@ -127,12 +131,12 @@ pub fn Walk.step(edit self, map: GridTable, max_cells: Limit, max_buckets: Limit
   WalkStep { cells, buckets_read, is_finished: @next is none }
 }
 
-fn cursor_at(key: Key, place: Place, seed: u64) -> Cursor {
-  (rank_of(hash(key, seed)), u64(key), place)
+fn cursor_at(key: Key, place: Place, salt: Salt) -> Cursor {
+  (rank_of(hash(key, salt)), u64(key), place)
 }
 
-spec fn cursor_of(point: Point, seed: u64) -> Cursor {
-  cursor_at(key_of(point), place_of(point), seed)
+spec fn cursor_of(point: Point, salt: Salt) -> Cursor {
+  cursor_at(key_of(point), place_of(point), salt)
 }
 
 // An end of none is past every point.
@@ -161,30 +165,30 @@ fn GridTable.hand_over_chain(
   claim is_before(from, result) and cells.size <= max_cells
   claim if result is some(next) { cells.size == max_cells or span.last_rank < next.0 }
   claim every located: Located {
-    cursor = cursor_of(located.point, @seed)
+    cursor = cursor_of(located.point, @salt)
     times_listed(cells, located)
       == times_listed(old cells, located)
         + Int(@holds(located) and from <= cursor and is_before(cursor, result))
   }
 
-  entries.sort_by(entry => cursor_at(entry.key, 0, @seed))
+  entries.sort_by(entry => cursor_at(entry.key, 0, @salt))
   proof a_chain_has_each_of_its_tiles_once(self, span.chain, entries)
   prove @are_in_order(entries)
   for i, entry in entries {
     invariant cells.size < max_cells
-      or every j in i..entries.size { from < cursor_at(entries[j].key, 0, @seed) }
+      or every j in i..entries.size { from < cursor_at(entries[j].key, 0, @salt) }
     invariant every located: Located {
       times_listed(cells, located)
         == times_listed(old cells, located) + Int(@is_due(located, from, entries[..i]))
     }
 
     proof one_more_tile(self, from, entries, i)
-    if cursor_at(entry.key, 255, @seed) < from { continue }
+    if cursor_at(entry.key, 255, @salt) < from { continue }
 
-    first_place = if cursor_at(entry.key, 0, @seed) < from { from.2 } else { 0 }
+    first_place = if cursor_at(entry.key, 0, @salt) < from { from.2 } else { 0 }
     if @hand_over_tile(entry, first_place, edit cells, max_cells) is some(place) {
       proof earlier_tiles_come_first(self, from, entries, i)
-      return cursor_at(entry.key, place, @seed)
+      return cursor_at(entry.key, place, @salt)
     }
   }
 

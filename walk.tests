@@ -176,7 +176,7 @@ test "beginning a walk asks for no memory, and a step's doesn't grow with the ta
   }
 }
 
-test "a walk refuses a table with another seed, and can then go on with its own" {
+test "a walk refuses a table with another hash, and can then go on with its own" {
   var map = GridTable.new(1)
   for point in points_of_every_form(20) { map.put(point, Cell {}) }
   var watched = Watched.begin(map)
@@ -185,7 +185,7 @@ test "a walk refuses a table with another seed, and can then go on with its own"
   watched.finish(map, 5, 5)
 }
 
-test "a walk goes on from its position in any table with the same seed and enough cells" {
+test "a walk goes on from its position in any table with the same hash and enough cells" {
   var map = GridTable.new(), dense = GridTable.new()
   for point in points_of_every_form(500) { map.put(point, Cell {}) }
   for i in 0..map.size { dense.put(at(i % 144, i / 144), Cell {}) }  // These are in nine tiles.

@@ -2,7 +2,7 @@
 import random
 import ../grid { key_of }
 import ../gridtable { Cell, GridTable, Point, Surface }
-import ../hashing { hash }
+import ../hashing { Salt, hash }
 
 pub fn at(x: Int, y: Int) -> Point { Point { x: i32(x), y: i32(y) } }
 
@@ -52,13 +52,13 @@ pub fn points_of_every_form(tiles: Size) -> List<Point> {
   points
 }
 
-// Returns points in tiles whose hashes agree in their low six bits, so that they share one chain
-// until the table has over 64 buckets.
+// Returns points in tiles whose hashes agree in their low six bits, so that in a new table with
+// this seed, they share one chain until it has over 64 buckets.
 pub fn colliding_points(count: Size, seed: u64) -> List<Point> {
   var points = List<Point>(), x = 0
   while points.size < count {
     point = at(x, x / 16 % 16)
-    if hash(key_of(point), seed) % 64 == 0 { points.push(point) }
+    if hash(key_of(point), Salt(seed)) % 64 == 0 { points.push(point) }
     x += 17
   }
 

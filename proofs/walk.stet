@@ -12,7 +12,7 @@ spec fn GridTable.has_chain(self, chain: Size, entries: [Entry]) -> Bool {
 spec fn GridTable.are_in_order(self, entries: [Entry]) -> Bool {
   every j in 0..entries.size {
     every i in 0..j {
-      cursor_at(entries[i].key, 0, @seed) < cursor_at(entries[j].key, 0, @seed)
+      cursor_at(entries[i].key, 0, @salt) < cursor_at(entries[j].key, 0, @salt)
     }
   }
 }
@@ -22,7 +22,7 @@ spec fn GridTable.is_due(self, located: Located, from: Cursor, entries: [Entry])
   opaque
 
   @holds(located)
-    and from <= cursor_of(located.point, @seed)
+    and from <= cursor_of(located.point, @salt)
     and any entry in entries { entry.key == key_of(located.point) }
 }
 
@@ -50,7 +50,7 @@ proof fn one_more_tile(map: GridTable, from: Cursor, entries: [Entry], i: Size) 
   claim every located: Located {
     is_in_tile = map.holds(located)
       and key_of(located.point) == entries[i].key
-      and from <= cursor_at(entries[i].key, place_of(located.point), map.seed)
+      and from <= cursor_at(entries[i].key, place_of(located.point), map.salt)
     Int(map.is_due(located, from, entries[..i + 1]))
       == Int(map.is_due(located, from, entries[..i])) + Int(is_in_tile)
   }
@@ -62,7 +62,7 @@ proof fn a_chain_is_due_up_to_its_last_rank(map: GridTable, from: Cursor, entrie
   require map.has_chain(span.chain, entries)
 
   claim every located: Located {
-    cursor = cursor_of(located.point, map.seed)
+    cursor = cursor_of(located.point, map.salt)
     map.is_due(located, from, entries)
       == (map.holds(located) and from <= cursor and cursor.0 <= span.last_rank)
   } by {
@@ -79,20 +79,20 @@ proof fn earlier_tiles_come_first(map: GridTable, from: Cursor, entries: [Entry]
   spec span = map.round.span_of(from.0)
 
   require map.has_chain(span.chain, entries), map.are_in_order(entries), i < entries.size
-  require from <= cursor_at(entries[i].key, 255, map.seed)
+  require from <= cursor_at(entries[i].key, 255, map.salt)
 
   claim every located: Located {
-    cursor = cursor_of(located.point, map.seed)
+    cursor = cursor_of(located.point, map.salt)
     map.is_due(located, from, entries[..i])
-      == (map.holds(located) and from <= cursor < cursor_at(entries[i].key, 0, map.seed))
+      == (map.holds(located) and from <= cursor < cursor_at(entries[i].key, 0, map.salt))
   } by {
     a_chain_has_each_of_its_tiles_once(map, span.chain, entries)
-    prove cursor_at(entries[i].key, 0, map.seed).0 <= span.last_rank
+    prove cursor_at(entries[i].key, 0, map.salt).0 <= span.last_rank
     a_chain_is_due_up_to_its_last_rank(map, from, entries)
     key = key_of(located.point)
-    cursor = cursor_of(located.point, map.seed)
-    start = cursor_at(entries[i].key, 0, map.seed)
-    prove (cursor < start) == (cursor_at(key, 0, map.seed) < start)
+    cursor = cursor_of(located.point, map.salt)
+    start = cursor_at(entries[i].key, 0, map.salt)
+    prove (cursor < start) == (cursor_at(key, 0, map.salt) < start)
     prove if map.is_due(located, from, entries[..i]) { cursor < start }
   }
 }
