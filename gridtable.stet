@@ -10,9 +10,10 @@ part walk, proofs/walk, proofs/progress
 import ./grid {
   Key, Packed, Place, blank, is_corner, key_of, pack, place_of, point_of, times_listed, unpack,
 }
-import ./hashing { Round, Salt, Span, hash, rank_of }
+import ./hashing { Round, Salt, hash }
 import ./index { Index }
 import ./loading
+import ./order { Cursor, Span, cursor_at, cursor_of, is_before, rank_of, span_of }
 import ./recent { Recent }
 import ./save_format
 import ./saving

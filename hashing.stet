@@ -77,103 +77,6 @@ pub proof fn only_the_split_bucket_moves(round: Round, hashed: u64) {
   }
 }
 
-// Where a hash comes in a walk. A chain's hashes share their low bits, so with the bits reversed
-// they're one unbroken range of ranks, and a split only cuts such a range in two.
-pub fn rank_of(hashed: u64) -> u64 { hashed.reverse_bits() }
-
-// A chain, and the last of its ranks.
-pub data Span { chain: Size, last_rank: u64 }
-
-// Returns the span that a rank is in.
-pub fn Round.span_of(self, rank: u64) -> Span {
-  claim result.chain < @bucket_count() and rank <= result.last_rank
-  claim every hashed: u64 {
-    if rank_of(hashed) >= rank {
-      (@home(hashed) == result.chain) == (rank_of(hashed) <= result.last_rank)
-    }
-  }
-
-  // The next span begins at the rank of a chain's own number, which no split can move.
-  claim (result.last_rank +% 1).reverse_bits() < @bucket_count()
-
-  chain = @home(rank.reverse_bits())
-  is_split = chain < @next_to_split or chain >= @width
-  modulus = u64(if is_split { 2 * @width } else { @width })
-  last_rank = rank | ~(modulus - 1).reverse_bits()
-  prove every hashed: u64 {
-    if rank_of(hashed) >= rank { (@home(hashed) == chain) == (rank_of(hashed) <= last_rank) }
-  } by {
-    a_chain_is_a_remainder(self, chain, modulus, hashed)
-    a_chain_is_a_remainder(self, chain, modulus, rank.reverse_bits())
-    a_remainder_is_a_range_of_ranks(rank, modulus, hashed)
-  }
-
-  prove (last_rank +% 1).reverse_bits() < @bucket_count() by {
-    a_chain_is_a_remainder(self, chain, modulus, rank.reverse_bits())
-    a_mask_gives_a_remainder(rank.reverse_bits(), modulus)
-    the_halves_of_a_round_take_turns(rank, modulus)
-  }
-
-  Span { chain, last_rank }
-}
-
-proof fn a_chain_is_a_remainder(round: Round, chain: Size, modulus: u64, hashed: u64) {
-  require chain < round.bucket_count()
-  require modulus
-    == if round.next_to_split <= chain < round.width { round.width } else { 2 * round.width }
-
-  claim (round.home(hashed) == chain) == (hashed % modulus == chain)
-}
-
-proof fn a_remainder_is_a_range_of_ranks(rank: u64, modulus: u64, hashed: u64) {
-  require modulus.is_power_of_two(), rank_of(hashed) >= rank
-
-  claim (hashed % modulus == rank.reverse_bits() % modulus)
-    == (rank_of(hashed) <= rank | ~(modulus - 1).reverse_bits())
-
-  // Each step compares bits only with others at the same position, which keeps its proof small.
-  mask = modulus -% 1
-  tail = ~mask.reverse_bits()
-  prove rank.reverse_bits().reverse_bits() == rank by bits
-  prove tail & (tail +% 1) == 0 by bits
-  prove mask == modulus - 1
-  a_mask_gives_a_remainder(hashed, modulus)
-  a_mask_gives_a_remainder(rank.reverse_bits(), modulus)
-  reversing_keeps_shared_bits(hashed, rank.reverse_bits(), mask)
-  prove (hashed & mask == rank.reverse_bits() & mask) == (rank_of(hashed) | tail == rank | tail)
-  shared_high_bits_make_a_range(rank, rank_of(hashed), tail)
-}
-
-// The next range's remainder is in the other half. After a split chain comes the one split from it.
-proof fn the_halves_of_a_round_take_turns(rank: u64, modulus: u64) {
-  require modulus.is_power_of_two()
-
-  spec half = modulus >> 1
-  spec remainder = rank.reverse_bits() & (modulus - 1)
-  spec next = ((rank | ~(modulus - 1).reverse_bits()) +% 1).reverse_bits()
-
-  claim next < modulus by bits
-  claim if remainder < half { next == remainder +% half } else { next <= remainder } by bits
-}
-
-proof fn a_mask_gives_a_remainder(hashed: u64, modulus: u64) {
-  require modulus.is_power_of_two()
-
-  claim hashed & (modulus - 1) == hashed % modulus
-}
-
-proof fn reversing_keeps_shared_bits(a: u64, b: u64, mask: u64) {
-  spec tail = ~mask.reverse_bits()
-
-  claim (a & mask == b & mask) == (a.reverse_bits() | tail == b.reverse_bits() | tail) by bits
-}
-
-proof fn shared_high_bits_make_a_range(first: u64, later: u64, tail: u64) {
-  require tail & (tail +% 1) == 0, later >= first
-
-  claim (later | tail == first | tail) == (later <= first | tail) by bits
-}
-
 // Linear hashing's rule: a bucket that has been split in this round uses one more bit of the hash.
 spec fn textbook_home(hashed: Int, width: Int, next_to_split: Int) -> Int {
   if hashed % width < next_to_split { hashed % (2 * width) } else { hashed % width }

@@ -1,15 +1,11 @@
 // Hands over a table's cells a few at a time, while the table goes on changing.
 //
-// The salt puts every point of the grid in one fixed order, which no store or split can change. A
-// walk is only a cursor in that order, and each step hands over the cells that it moves past.
+// A walk is only a cursor in the fixed order that order.stet describes, and each step hands over
+// the cells that it moves past.
 part of gridtable
 
 // The most cells that a step may hand over, or the most buckets that it may read.
 pub type Limit = Int where it >= 1
-
-// Points are ordered by their tile's rank, and then by their place in the tile. The key is between
-// those so that nothing depends on the hash giving each tile a rank of its own.
-type Cursor = (u64, u64, Place)
 
 // `next` is none once the walk has finished.
 pub type Walk { salt: Salt, size_at_start: Size, next: Cursor? }
@@ -64,7 +60,7 @@ pub spec fn Walk.has_moved_on(self, before: Walk, map: GridTable, cell_count: In
   before.next is some(from)
     and @next is some(to)
     and from.0 <= to.0
-    and (cell_count > 0 or map.round.span_of(from.0).last_rank < to.0)
+    and (cell_count > 0 or span_of(map.round, from.0).last_rank < to.0)
 }
 
 // Hands over the next cells. It may read its first chain whole, even if that's over `max_buckets`.
@@ -119,7 +115,7 @@ pub fn Walk.step(edit self, map: GridTable, max_cells: Limit, max_buckets: Limit
     invariant buckets_read == 0 or @has_finished() or @has_moved_on(old self, map, cells.size)
     decreases max(max_buckets - buckets_read, 0)
 
-    span = map.round.span_of(from.0)
+    span = span_of(map.round, from.0)
     allowed: Int? = if buckets_read == 0 { none } else { max_buckets - buckets_read }
     reading = map.chains.read(span.chain, allowed)
     prove buckets_read > 0 or reading.entries is not none
@@ -129,19 +125,6 @@ pub fn Walk.step(edit self, map: GridTable, max_cells: Limit, max_buckets: Limit
   }
 
   WalkStep { cells, buckets_read, is_finished: @next is none }
-}
-
-fn cursor_at(key: Key, place: Place, salt: Salt) -> Cursor {
-  (rank_of(hash(key, salt)), u64(key), place)
-}
-
-spec fn cursor_of(point: Point, salt: Salt) -> Cursor {
-  cursor_at(key_of(point), place_of(point), salt)
-}
-
-// An end of none is past every point.
-spec fn is_before(cursor: Cursor, end: Cursor?) -> Bool {
-  if end is some(later) { cursor < later } else { true }
 }
 
 pub spec fn GridTable.holds(self, located: Located) -> Bool {
@@ -159,7 +142,7 @@ fn GridTable.hand_over_chain(
   edit cells: List<Located>,
   max_cells: Limit,
 ) -> Cursor? {
-  proved require span == @round.span_of(from.0) and cells.size < max_cells
+  proved require span == span_of(@round, from.0) and cells.size < max_cells
   proved require @has_chain(span.chain, entries)
 
   claim is_before(from, result) and cells.size <= max_cells

@@ -25,7 +25,7 @@ pub proof fn a_step_has_a_cell_or_reaches_a_chain(
     > before.chains_reached(map.bucket_count())
 
   if before.next is some(from) {
-    next_rank = map.round.span_of(from.0).last_rank +% 1
+    next_rank = span_of(map.round, from.0).last_rank +% 1
     prove next_rank.reverse_bits().reverse_bits() == next_rank by bits
     a_later_cursor_has_reached_more(
       before,

@@ -57,7 +57,7 @@ proof fn one_more_tile(map: GridTable, from: Cursor, entries: [Entry], i: Size) 
 }
 
 proof fn a_chain_is_due_up_to_its_last_rank(map: GridTable, from: Cursor, entries: [Entry]) {
-  spec span = map.round.span_of(from.0)
+  spec span = span_of(map.round, from.0)
 
   require map.has_chain(span.chain, entries)
 
@@ -76,7 +76,7 @@ proof fn a_chain_is_due_up_to_its_last_rank(map: GridTable, from: Cursor, entrie
 }
 
 proof fn earlier_tiles_come_first(map: GridTable, from: Cursor, entries: [Entry], i: Size) {
-  spec span = map.round.span_of(from.0)
+  spec span = span_of(map.round, from.0)
 
   require map.has_chain(span.chain, entries), map.are_in_order(entries), i < entries.size
   require from <= cursor_at(entries[i].key, 255, map.salt)
