@@ -8,12 +8,16 @@ pub module
 part walk, proofs/walk, proofs/progress
 
 import ./grid {
-  Key, Packed, Place, blank, is_corner, key_of, pack, place_of, point_of, times_listed, unpack,
+  Key, Packed, Place, blank, cells_per_tile, is_corner, key_of, pack, place_of, point_of,
+  times_listed, unpack,
 }
 import ./hashing { Round, Salt, hash }
 import ./index { Index }
 import ./loading
-import ./order { Cursor, Span, cursor_at, cursor_of, is_before, rank_of, span_of }
+import ./order {
+  Cursor, Span, cursor_at, cursor_of, end_of_tile, is_before, rank_of, span_of, start_of_rank,
+  start_of_tile,
+}
 import ./recent { Recent }
 import ./save_format
 import ./saving

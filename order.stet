@@ -8,18 +8,28 @@
 // splits.
 part proofs/order
 
-import ./grid { Key, Place, Point, key_of, place_of }
+import ./grid { Key, Place, Point, cells_per_tile, key_of, place_of }
 import ./hashing { Round, Salt, hash }
 
 pub fn rank_of(hashed: u64) -> u64 { hashed.reverse_bits() }
 
-// Points are ordered by their tile's rank, and then by their place in the tile. The key is between
-// those so that nothing depends on the hash giving each tile a rank of its own.
-pub type Cursor = (u64, u64, Place)
+// A position in the order. Cursors are compared by their fields, from first to last. The key is
+// there so that nothing depends on the hash giving each tile a rank of its own.
+pub data Cursor { rank: u64, key: Key, place: Place }
+
+Cursor is Ordered
 
 pub fn cursor_at(key: Key, place: Place, salt: Salt) -> Cursor {
-  (rank_of(hash(key, salt)), u64(key), place)
+  Cursor { rank: rank_of(hash(key, salt)), key, place }
 }
+
+pub fn start_of_tile(key: Key, salt: Salt) -> Cursor { cursor_at(key, 0, salt) }
+
+// This is at the tile's last place, and not past it.
+pub fn end_of_tile(key: Key, salt: Salt) -> Cursor { cursor_at(key, cells_per_tile - 1, salt) }
+
+// No point with this rank or a later one is before it.
+pub fn start_of_rank(rank: u64) -> Cursor { Cursor { rank, key: Key(0), place: 0 } }
 
 pub spec fn cursor_of(point: Point, salt: Salt) -> Cursor {
   cursor_at(key_of(point), place_of(point), salt)

@@ -26,7 +26,7 @@ pub fn GridTable.walk(self) -> Walk {
   claim result.is_for(self) and every point: Point { not result.has_passed(point) }
   claim never allocates
 
-  Walk { salt: @salt, size_at_start: @size, next: (0, 0, 0) }
+  Walk { salt: @salt, size_at_start: @size, next: start_of_rank(0) }
 }
 
 // The test for the right table.
@@ -59,8 +59,8 @@ pub spec fn Walk.has_moved_on(self, before: Walk, map: GridTable, cell_count: In
 
   before.next is some(from)
     and @next is some(to)
-    and from.0 <= to.0
-    and (cell_count > 0 or span_of(map.round, from.0).last_rank < to.0)
+    and from.rank <= to.rank
+    and (cell_count > 0 or span_of(map.round, from.rank).last_rank < to.rank)
 }
 
 // Hands over the next cells. It may read its first chain whole, even if that's over `max_buckets`.
@@ -115,7 +115,7 @@ pub fn Walk.step(edit self, map: GridTable, max_cells: Limit, max_buckets: Limit
     invariant buckets_read == 0 or @has_finished() or @has_moved_on(old self, map, cells.size)
     decreases max(max_buckets - buckets_read, 0)
 
-    span = span_of(map.round, from.0)
+    span = span_of(map.round, from.rank)
     allowed: Int? = if buckets_read == 0 { none } else { max_buckets - buckets_read }
     reading = map.chains.read(span.chain, allowed)
     prove buckets_read > 0 or reading.entries is not none
@@ -142,11 +142,11 @@ fn GridTable.hand_over_chain(
   edit cells: List<Located>,
   max_cells: Limit,
 ) -> Cursor? {
-  proved require span == span_of(@round, from.0) and cells.size < max_cells
+  proved require span == span_of(@round, from.rank) and cells.size < max_cells
   proved require @has_chain(span.chain, entries)
 
   claim is_before(from, result) and cells.size <= max_cells
-  claim if result is some(next) { cells.size == max_cells or span.last_rank < next.0 }
+  claim if result is some(next) { cells.size == max_cells or span.last_rank < next.rank }
   claim every located: Located {
     cursor = cursor_of(located.point, @salt)
     times_listed(cells, located)
@@ -154,21 +154,21 @@ fn GridTable.hand_over_chain(
         + Int(@holds(located) and from <= cursor and is_before(cursor, result))
   }
 
-  entries.sort_by(entry => cursor_at(entry.key, 0, @salt))
+  entries.sort_by(entry => start_of_tile(entry.key, @salt))
   proof a_chain_has_each_of_its_tiles_once(self, span.chain, entries)
   prove @are_in_order(entries)
   for i, entry in entries {
     invariant cells.size < max_cells
-      or every j in i..entries.size { from < cursor_at(entries[j].key, 0, @salt) }
+      or every j in i..entries.size { from < start_of_tile(entries[j].key, @salt) }
     invariant every located: Located {
       times_listed(cells, located)
         == times_listed(old cells, located) + Int(@is_due(located, from, entries[..i]))
     }
 
     proof one_more_tile(self, from, entries, i)
-    if cursor_at(entry.key, 255, @salt) < from { continue }
+    if end_of_tile(entry.key, @salt) < from { continue }
 
-    first_place = if cursor_at(entry.key, 0, @salt) < from { from.2 } else { 0 }
+    first_place = if start_of_tile(entry.key, @salt) < from { from.place } else { 0 }
     if @hand_over_tile(entry, first_place, edit cells, max_cells) is some(place) {
       proof earlier_tiles_come_first(self, from, entries, i)
       return cursor_at(entry.key, place, @salt)
@@ -176,7 +176,7 @@ fn GridTable.hand_over_chain(
   }
 
   proof a_chain_is_due_up_to_its_last_rank(self, from, entries)
-  (try span.last_rank.checked_add(1), 0, 0)
+  start_of_rank(try span.last_rank.checked_add(1))
 }
 
 // Does the same for one tile, and returns the first place that there's no room for.
@@ -201,7 +201,7 @@ fn GridTable.hand_over_tile(
 
   var from: Size = first_place
   while @tiles.next_place(entry.tile, from) is some(place) {
-    invariant first_place <= from <= 256 and cells.size <= max_cells
+    invariant first_place <= from <= cells_per_tile and cells.size <= max_cells
     invariant from > first_place or cells.size == old cells.size
     invariant every located: Located {
       is_passed = first_place <= place_of(located.point) < from
@@ -210,7 +210,7 @@ fn GridTable.hand_over_tile(
           + Int(@holds(located) and key_of(located.point) == entry.key and is_passed)
     }
 
-    decreases 256 - from
+    decreases cells_per_tile - from
 
     if cells.size >= max_cells { return place }
 

@@ -23,7 +23,7 @@ fn Watched.begin(map: GridTable) -> Watched {
 }
 
 fn Watched.step(edit self, map: GridTable, max_cells: Limit, max_buckets: Limit) {
-  first_chain = if @walk.next is some(next) { span_of(map.round, next.0).chain } else { 0 }
+  first_chain = if @walk.next is some(next) { span_of(map.round, next.rank).chain } else { 0 }
   step = @walk.step(map, max_cells, max_buckets)
   expect step.cells.size <= max_cells and step.buckets_read <= max(max_buckets, map.most_touched)
   expect step.buckets_read <= max(max_buckets, positions_in(map.chains, first_chain).size)

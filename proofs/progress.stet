@@ -10,7 +10,7 @@ pub spec fn Walk.chains_reached(self, chains: Int) -> Int {
 }
 
 spec fn Walk.has_reached(self, chain: Int) -> Bool {
-  @next is some(next) and rank_of(u64.wrap(chain)) <= next.0
+  @next is some(next) and rank_of(u64.wrap(chain)) <= next.rank
 }
 
 pub proof fn a_step_has_a_cell_or_reaches_a_chain(
@@ -25,7 +25,7 @@ pub proof fn a_step_has_a_cell_or_reaches_a_chain(
     > before.chains_reached(map.bucket_count())
 
   if before.next is some(from) {
-    next_rank = span_of(map.round, from.0).last_rank +% 1
+    next_rank = span_of(map.round, from.rank).last_rank +% 1
     prove next_rank.reverse_bits().reverse_bits() == next_rank by bits
     a_later_cursor_has_reached_more(
       before,
@@ -37,7 +37,7 @@ pub proof fn a_step_has_a_cell_or_reaches_a_chain(
 }
 
 proof fn a_later_cursor_has_reached_more(before: Walk, after: Walk, chains: Int, chain: Int) {
-  require before.next is some(from) and after.next is some(to) and from.0 <= to.0
+  require before.next is some(from) and after.next is some(to) and from.rank <= to.rank
 
   spec is_new = 0 <= chain < chains and after.has_reached(chain) and not before.has_reached(chain)
 

@@ -12,7 +12,7 @@ spec fn GridTable.has_chain(self, chain: Size, entries: [Entry]) -> Bool {
 spec fn GridTable.are_in_order(self, entries: [Entry]) -> Bool {
   every j in 0..entries.size {
     every i in 0..j {
-      cursor_at(entries[i].key, 0, @salt) < cursor_at(entries[j].key, 0, @salt)
+      start_of_tile(entries[i].key, @salt) < start_of_tile(entries[j].key, @salt)
     }
   }
 }
@@ -57,14 +57,14 @@ proof fn one_more_tile(map: GridTable, from: Cursor, entries: [Entry], i: Size) 
 }
 
 proof fn a_chain_is_due_up_to_its_last_rank(map: GridTable, from: Cursor, entries: [Entry]) {
-  spec span = span_of(map.round, from.0)
+  spec span = span_of(map.round, from.rank)
 
   require map.has_chain(span.chain, entries)
 
   claim every located: Located {
     cursor = cursor_of(located.point, map.salt)
     map.is_due(located, from, entries)
-      == (map.holds(located) and from <= cursor and cursor.0 <= span.last_rank)
+      == (map.holds(located) and from <= cursor and cursor.rank <= span.last_rank)
   } by {
     key = key_of(located.point)
     a_chain_has_each_of_its_tiles_once(map, span.chain, entries)
@@ -76,23 +76,23 @@ proof fn a_chain_is_due_up_to_its_last_rank(map: GridTable, from: Cursor, entrie
 }
 
 proof fn earlier_tiles_come_first(map: GridTable, from: Cursor, entries: [Entry], i: Size) {
-  spec span = span_of(map.round, from.0)
+  spec span = span_of(map.round, from.rank)
 
   require map.has_chain(span.chain, entries), map.are_in_order(entries), i < entries.size
-  require from <= cursor_at(entries[i].key, 255, map.salt)
+  require from <= end_of_tile(entries[i].key, map.salt)
 
   claim every located: Located {
     cursor = cursor_of(located.point, map.salt)
     map.is_due(located, from, entries[..i])
-      == (map.holds(located) and from <= cursor < cursor_at(entries[i].key, 0, map.salt))
+      == (map.holds(located) and from <= cursor < start_of_tile(entries[i].key, map.salt))
   } by {
     a_chain_has_each_of_its_tiles_once(map, span.chain, entries)
-    prove cursor_at(entries[i].key, 0, map.salt).0 <= span.last_rank
+    prove start_of_tile(entries[i].key, map.salt).rank <= span.last_rank
     a_chain_is_due_up_to_its_last_rank(map, from, entries)
     key = key_of(located.point)
     cursor = cursor_of(located.point, map.salt)
-    start = cursor_at(entries[i].key, 0, map.salt)
-    prove (cursor < start) == (cursor_at(key, 0, map.salt) < start)
+    start = start_of_tile(entries[i].key, map.salt)
+    prove (cursor < start) == (start_of_tile(key, map.salt) < start)
     prove if map.is_due(located, from, entries[..i]) { cursor < start }
   }
 }
