@@ -29,76 +29,40 @@ pub fn GridTable.walk(self) -> Walk {
   Walk { salt: @salt, size_at_start: @size, next: start_of_rank(0) }
 }
 
-// The test for the right table.
-pub spec fn Walk.is_for(self, map: GridTable) -> Bool {
-  @has_hash_of(map) and @size_at_start <= map.size
-}
-
-spec fn Walk.has_hash_of(self, map: GridTable) -> Bool { @salt == map.salt }
-
-// Lets a claim ask that of two tables, since a salt is private.
-pub spec fn GridTable.has_same_hash(self, other: GridTable) -> Bool { @walk().has_hash_of(other) }
-
-pub spec fn Walk.has_finished(self) -> Bool { @next is none }
-
-pub spec fn Walk.has_passed(self, point: Point) -> Bool {
-  is_before(cursor_of(point, @salt), @next)
-}
-
-// Whether these are just the cells that a step has passed, once each, with their present records.
-pub spec fn Walk.has_handed_over(self, before: Walk, map: GridTable, cells: [Located]) -> Bool {
-  every located: Located {
-    is_passed_now = @has_passed(located.point) and not before.has_passed(located.point)
-    times_listed(cells, located) == Int(is_passed_now and map.holds(located))
-  }
-}
-
-// Whether a step has moved forward, and if it had no cells, out of the chain that it began in.
-pub spec fn Walk.has_moved_on(self, before: Walk, map: GridTable, cell_count: Int) -> Bool {
-  opaque
-
-  before.next is some(from)
-    and @next is some(to)
-    and from.rank <= to.rank
-    and (cell_count > 0 or span_of(map.round, from.rank).last_rank < to.rank)
-}
-
 // Hands over the next cells. It may read its first chain whole, even if that's over `max_buckets`.
 pub fn Walk.step(edit self, map: GridTable, max_cells: Limit, max_buckets: Limit) -> WalkStep
     fails WrongTable {
+  // It refuses just a wrong table, which changes nothing. Otherwise it only moves the cursor.
   claim fails == not (old self).is_for(map)
   claim self == Walk { ..old self, next: @next } and if fails { self == old self }
 
+  // It moves forward, or else stays finished, and hands over just the cells that it passes.
+  claim if succeeds {
+    @is_ahead_of(old self) and result.is_finished == @has_finished()
+  }
+
   claim if succeeds { @has_handed_over(old self, map, result.cells) }
 
-  // It never goes back or stands still, and has only finished once it has passed every point.
-  claim every point: Point {
-    if (old self).has_passed(point) { @has_passed(point) }
-  }
-
-  claim if succeeds and old @next is some(from) { is_before(from, @next) }
-  claim if succeeds and not result.is_finished { @has_moved_on(old self, map, result.cells.size) }
-  claim if succeeds and result.is_finished {
-    every point: Point { @has_passed(point) }
-  }
-
-  claim if succeeds { result.is_finished == @has_finished() }
+  // This follows from those two, but `Save.step` isn't proved without it.
   claim if succeeds and (old self).has_finished() { result.is_finished and result.cells.size == 0 }
-  claim terminates
 
   // It keeps its limits, unless one chain is all that it reads.
-  claim if succeeds { result.cells.size <= max_cells }
-  claim if succeeds { result.buckets_read == Bucket.list_entries.calls.size }
   claim if succeeds {
-    result.buckets_read <= max_buckets or Chains.read.calls.size == 1
+    result.cells.size <= max_cells and result.buckets_read <= max(max_buckets, map.most_touched)
   }
 
-  claim if succeeds { result.buckets_read <= max(max_buckets, map.most_touched) }
+  claim if succeeds {
+    result.buckets_read == Bucket.list_entries.calls.size
+      and (result.buckets_read <= max_buckets or Chains.read.calls.size == 1)
+  }
 
-  // It only stops short of the end once it has used up one of them.
+  // It only stops short of the end once it has used up a limit, and has a cell or has left a chain.
   claim if succeeds and not result.is_finished {
-    result.cells.size == max_cells or result.buckets_read >= max_buckets
+    (result.cells.size == max_cells or result.buckets_read >= max_buckets)
+      and @has_moved_on(old self, map, result.cells.size)
   }
+
+  claim terminates
 
   if map.salt != @salt or map.size < @size_at_start { fail WrongTable {} }
 
@@ -109,7 +73,7 @@ pub fn Walk.step(edit self, map: GridTable, max_cells: Limit, max_buckets: Limit
     invariant if buckets_read == 0 {
       @next == old @next and Chains.read.calls.size == 0
     } else {
-      old @next is some(start) and is_before(start, @next)
+      @is_ahead_of(old self)
     }
 
     invariant buckets_read == 0 or @has_finished() or @has_moved_on(old self, map, cells.size)
@@ -125,12 +89,6 @@ pub fn Walk.step(edit self, map: GridTable, max_cells: Limit, max_buckets: Limit
   }
 
   WalkStep { cells, buckets_read, is_finished: @next is none }
-}
-
-pub spec fn GridTable.holds(self, located: Located) -> Bool {
-  opaque
-
-  @get(located.point) == located.cell
 }
 
 // Adds a chain's cells in order from a cursor, while there's room. Returns where to go on from.
@@ -222,4 +180,50 @@ fn GridTable.hand_over_tile(
   }
 
   none
+}
+
+// The test for the right table.
+pub spec fn Walk.is_for(self, map: GridTable) -> Bool {
+  @has_hash_of(map) and @size_at_start <= map.size
+}
+
+spec fn Walk.has_hash_of(self, map: GridTable) -> Bool { @salt == map.salt }
+
+// Lets a claim ask that of two tables, since a salt is private.
+pub spec fn GridTable.has_same_hash(self, other: GridTable) -> Bool { @walk().has_hash_of(other) }
+
+pub spec fn Walk.has_finished(self) -> Bool { @next is none }
+
+// A finished walk has passed every point.
+pub spec fn Walk.has_passed(self, point: Point) -> Bool {
+  is_before(cursor_of(point, @salt), @next)
+}
+
+// Whether the cursor has moved forward, or the walk had already finished and still has.
+spec fn Walk.is_ahead_of(self, before: Walk) -> Bool {
+  if before.next is some(from) { is_before(from, @next) } else { @has_finished() }
+}
+
+// Whether these are just the cells that a step has passed, once each, with their present records.
+pub spec fn Walk.has_handed_over(self, before: Walk, map: GridTable, cells: [Located]) -> Bool {
+  every located: Located {
+    is_passed_now = @has_passed(located.point) and not before.has_passed(located.point)
+    times_listed(cells, located) == Int(is_passed_now and map.holds(located))
+  }
+}
+
+// Whether a step has moved forward, and if it had no cells, out of the chain that it began in.
+pub spec fn Walk.has_moved_on(self, before: Walk, map: GridTable, cell_count: Int) -> Bool {
+  opaque
+
+  before.next is some(from)
+    and @next is some(to)
+    and from.rank <= to.rank
+    and (cell_count > 0 or span_of(map.round, from.rank).last_rank < to.rank)
+}
+
+pub spec fn GridTable.holds(self, located: Located) -> Bool {
+  opaque
+
+  @get(located.point) == located.cell
 }
