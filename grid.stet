@@ -1,4 +1,5 @@
 // The keys and values of the table.
+part proofs/grid
 
 // The coordinates of a cell.
 pub data Point { x: i32, y: i32 }
@@ -34,9 +35,6 @@ pub fn unpack(packed: Packed) -> Cell? {
   Cell { surface: Surface.all[bits & 3], dirt: u8.wrap(bits >> 8), visits: u16.wrap(bits >> 16) }
 }
 
-// So a stored record is never changed, or taken for a blank.
-pub proof fn packing_keeps_a_cell(cell: Cell) { claim unpack(pack(cell)) == cell }
-
 // The table hashes tiles, which are squares of 16 by 16 cells.
 pub const tile_bits = 4
 pub const cells_per_tile = 1 << (2 * tile_bits)
@@ -67,21 +65,4 @@ pub fn point_of(key: Key, place: Place) -> Point {
   x = u32.wrap(u64(key)) | (u32(place) & tile_mask)
   y = u32.wrap(u64(key) >> 32) | (u32(place) >> tile_bits)
   Point { x: i32.wrap(x), y: i32.wrap(y) }
-}
-
-// So no two points share a place in a tile.
-pub proof fn a_key_and_a_place_keep_their_point(point: Point) {
-  claim point_of(key_of(point), place_of(point)) == point
-}
-
-pub proof fn no_other_point_has_its_place(point: Point) {
-  claim every other: Point {
-    other == point or key_of(other) != key_of(point) or place_of(other) != place_of(point)
-  }
-}
-
-pub proof fn every_place_has_a_point(key: Key, place: Place) {
-  require is_corner(key)
-
-  claim key_of(point_of(key, place)) == key and place_of(point_of(key, place)) == place
 }

@@ -5,26 +5,26 @@
 
 pub module
 
-part walk, proofs/walk, proofs/progress
+part walk, proofs/gridtable, proofs/walk, proofs/progress
 
 import ./grid {
   Key, Packed, Place, blank, cells_per_tile, is_corner, key_of, pack, place_of, point_of,
   times_listed, unpack,
 }
 import ./hashing { Round, Salt, hash }
-import ./index { Index }
 import ./loading
 import ./order {
   Cursor, Span, cursor_at, cursor_of, end_of_tile, is_before, rank_of, span_of, start_of_rank,
   start_of_tile,
 }
+import ./proofs/index { Index }
+import ./proofs/touched { a_split_touches_one_more, buckets_touched, storing_touches_one_chain }
 import ./recent { Recent }
 import ./save_format
 import ./saving
 import ./storage/bucket { Bucket, Entry, bytes_per_bucket, copies_in }
 import ./storage/chains { Chains }
 import ./storage/tiles { Tiles }
-import ./storage/touched { a_split_touches_one_more, buckets_touched, storing_touches_one_chain }
 
 pub type Point = grid.Point
 pub type Surface = grid.Surface
@@ -284,16 +284,4 @@ spec fn GridTable.has_cell_in_tile_of(self, point: Point) -> Bool {
   opaque
 
   any other: Point { key_of(other) == key_of(point) and @get(other) is not none }
-}
-
-proof fn the_index_has_the_tiles_with_cells(map: GridTable, point: Point) {
-  claim map.has_cell_in_tile_of(point) == (map.index.get(key_of(point)) is not none)
-
-  key = key_of(point)
-  prove every place: Place {
-    if map.index.cell_at(map.tiles, key, place) != blank { map.has_cell_in_tile_of(point) }
-  } by {
-    grid.every_place_has_a_point(key, place)
-    prove map.get(point_of(key, place)) is not none
-  }
 }

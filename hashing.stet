@@ -1,4 +1,6 @@
 // Decides which bucket a key belongs in.
+part proofs/hashing
+
 import splitmix
 import ./grid { Key }
 
@@ -52,6 +54,9 @@ fn Round.home_after_round(self, hashed: u64) -> Size {
 pub fn Round.after_split(self) -> Round {
   claim result.bucket_count() == @bucket_count() + 1
   claim result.next_to_split == (@next_to_split + 1) % @width
+
+  // A split strands no entry: the only hashes whose home changes are those that `moves` picks from
+  // the bucket being split, and their home is then the new bucket.
   claim every hashed: u64 { result.home(hashed) == @home_after_split(hashed) }
 
   if @next_to_split + 1 < @width {
@@ -63,27 +68,4 @@ pub fn Round.after_split(self) -> Round {
 
 pub spec fn Round.home_after_split(self, hashed: u64) -> Int {
   if @home(hashed) == @next_to_split and @moves(hashed) { @bucket_count() } else { @home(hashed) }
-}
-
-// A split strands no entry: the only hashes whose home changes are those that `moves` picks from
-// the bucket being split, and their home is then the new bucket.
-pub proof fn only_the_split_bucket_moves(round: Round, hashed: u64) {
-  require round.width < max_width  // A round that wide has none after it.
-
-  claim if round.home(hashed) == round.next_to_split and round.moves(hashed) {
-    round.after_split().home(hashed) == round.bucket_count()
-  } else {
-    round.after_split().home(hashed) == round.home(hashed)
-  }
-}
-
-// Linear hashing's rule: a bucket that has been split in this round uses one more bit of the hash.
-spec fn textbook_home(hashed: Int, width: Int, next_to_split: Int) -> Int {
-  if hashed % width < next_to_split { hashed % (2 * width) } else { hashed % width }
-}
-
-proof fn one_more_bit(hashed: Int, width: Int) {
-  require hashed >= 0, width > 0
-
-  claim hashed % (2 * width) == hashed % width or hashed % (2 * width) == hashed % width + width
 }

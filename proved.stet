@@ -1,4 +1,5 @@
 // The rules that span many calls. Each function here makes the real calls, and is only proved.
+// proofs/README.md says where the other proofs are.
 import ./gridtable { Cell, GridTable, Limit, Loader, Located, Point, Save, Walk }
 import ./grid { times_listed }
 import ./save_format { gives, runs_of }

@@ -1,9 +1,10 @@
 // Numbered chains of buckets. Which chain a key belongs in is for the caller to say.
 import ../grid { Key }
+import ../proofs/storage { one_bucket_changes_copies, other_chains_are_kept }
 import ./bucket { Bucket, Entry, Link, Slot, copies_in }
 import ./halves { divide }
 import ./lengths { Lengths }
-import ./overflow { Overflow, one_bucket_changes_copies, same_buckets_have_same_copies }
+import ./overflow { Overflow }
 import ./segments { Segments }
 import ./tiles { Tile }
 
@@ -326,28 +327,4 @@ pub fn Chains.read(self, chain: Size, max_buckets: Int?) -> Reading {
   }
 
   Reading { entries, buckets_read }
-}
-
-// A change to one chain's overflow buckets, and to spare ones, leaves the other chains whole.
-proof fn other_chains_are_kept(before: Chains, overflow: Overflow, chain: Size, changed: [Link]) {
-  require chain < before.heads.size, overflow.keeps_all_but(before.overflow, changed)
-  require every link in changed {
-    before.links[chain].has(link)
-      or before.overflow.spares.has(link)
-      or link >= before.overflow.buckets.size
-  }
-
-  claim every other, links in before.links {
-    if other != chain {
-      overflow.is_chain(before.heads.at(other), links)
-        and (every link in links {
-          not changed.has(link) and overflow.at(link) == before.overflow.at(link)
-        })
-        and every entry: Entry {
-          overflow.copies(links, entry) == before.overflow.copies(links, entry)
-        }
-    }
-  } by {
-    same_buckets_have_same_copies(before.overflow, overflow, links)
-  }
 }

@@ -1,7 +1,8 @@
 // Deals the entries of a chain into two new ones.
 import ../grid { Key }
+import ../proofs/storage { same_buckets_have_same_copies }
 import ./bucket { Bucket, Entry, Link, slots_per_bucket }
-import ./overflow { Overflow, same_buckets_have_same_copies }
+import ./overflow { Overflow }
 import ./tiles { Tile }
 
 type Side = Int where 0 <= it <= 1

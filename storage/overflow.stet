@@ -1,5 +1,6 @@
 // The pool of buckets that chains spill into.
 import ../grid { Key }
+import ../proofs/storage { same_buckets_have_same_copies }
 import ./bucket { Bucket, Entry, Link, Slot, link_count, slots_per_bucket }
 import ./segments { Segments }
 import ./tiles { Tile }
@@ -55,42 +56,6 @@ pub spec fn Overflow.load(self, head: Bucket, links: [Link]) -> Int {
   second = links.first() else return head.size()
   if second >= @buckets.size { return 0 }
   head.size() + @at(second).size() + slots_per_bucket * (links.size - 1)
-}
-
-pub proof fn same_buckets_have_same_copies(before: Overflow, after: Overflow, links: [Link]) {
-  require every link in links {
-    link < before.buckets.size and link < after.buckets.size and after.at(link) == before.at(link)
-  }
-
-  claim every entry: Entry { after.copies(links, entry) == before.copies(links, entry) }
-
-  if links.size > 0 { same_buckets_have_same_copies(before, after, links[1..]) }
-}
-
-pub proof fn one_bucket_changes_copies(
-  before: Overflow,
-  after: Overflow,
-  links: [Link],
-  changed: Link,
-) {
-  require after.keeps_all_but(before, [changed]), changed < before.buckets.size
-  require every link in links { link < before.buckets.size }
-  require every later in 0..links.size {
-    every i in 0..later { links[i] != links[later] }
-  }
-
-  claim every entry: Entry {
-    after.copies(links, entry) - before.copies(links, entry)
-      == if links.has(changed) {
-        after.at(changed).copies(entry) - before.at(changed).copies(entry)
-      } else {
-        0
-      }
-  }
-
-  if links.size > 0 {
-    one_bucket_changes_copies(before, after, links[1..], changed)
-  }
 }
 
 pub fn Overflow.new() -> Overflow {

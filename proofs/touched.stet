@@ -1,8 +1,8 @@
 // Counts the buckets that a change has touched, by comparing the chains before and after it. This
 // is only for proofs, and shares nothing with the code that works out `most_touched`.
-import ./bucket { Bucket, Link }
-import ./chains { Chains }
-import ./segments { Segments }
+import ../storage/bucket { Bucket, Link }
+import ../storage/chains { Chains }
+import ../storage/segments { Segments }
 
 // Counts each bucket that's new, or differs, or was in one of two chains, which may be the same.
 pub spec fn buckets_touched(before: Chains, after: Chains, own: Int, split: Int) -> Int {

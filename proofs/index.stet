@@ -2,12 +2,12 @@
 //
 // GridTable claims that its chains, its tiles and its recent blocks each match this index, and the
 // lemmas here show that each step of a `put` keeps that true.
-import ./grid { Key, Packed, Place, blank, is_corner }
-import ./hashing { Round, Salt, hash }
-import ./recent { Recent }
-import ./storage/bucket { Entry }
-import ./storage/chains { Chains }
-import ./storage/tiles { Tile, Tiles, share_memory }
+import ../grid { Key, Packed, Place, blank, is_corner }
+import ../hashing { Round, Salt, hash }
+import ../recent { Recent }
+import ../storage/bucket { Entry }
+import ../storage/chains { Chains }
+import ../storage/tiles { Tile, Tiles, share_memory }
 
 pub spec data Index { by_key: SpecMap<Key, Tile> }
 
