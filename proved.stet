@@ -1,6 +1,8 @@
 // The rules that span many calls. Each function here makes the real calls, and is only proved.
 // proofs/README.md says where the other proofs are.
-import ./gridtable { Cell, GridTable, Limit, Loader, Located, Point, Save, Walk }
+import ./gridtable {
+  Cell, GridTable, Limit, Loader, Located, Point, Save, Walk, a_step_has_a_cell_or_reaches_a_chain,
+}
 import ./grid { times_listed }
 import ./save_format { gives, runs_of }
 
@@ -16,8 +18,7 @@ spec fn has_no_point_twice(cells: [Located]) -> Bool {
   }
 }
 
-// Whether the cells that have come are all behind a walk, and include each old one that's behind
-// it.
+// Whether every cell that has come is behind a walk, and every old cell behind it has come.
 spec fn is_on_course(walk: Walk, cells: [Located], at_start: GridTable, map: GridTable) -> Bool {
   walk.is_for(map)
     and has_no_point_twice(cells)
@@ -29,16 +30,33 @@ spec fn is_on_course(walk: Walk, cells: [Located], at_start: GridTable, map: Gri
     }
 }
 
-// Begins a walk, and takes any turns. Returns what came, and whether it finished.
-pub fn walk_between_stores(edit map: GridTable, turns: [Turn]) -> (List<Located>, Bool) {
-  claim succeeds and has_no_point_twice(result.0)
+// Whether a walk's steps are within their bound. Until it finishes, each has had a cell or reached
+// another chain. The one that finishes may do neither.
+spec fn is_on_time(walk: Walk, steps: Int, cell_count: Int, map: GridTable) -> Bool {
+  if walk.has_finished() {
+    steps <= cell_count + map.bucket_count() + 1
+  } else {
+    steps <= cell_count + walk.chains_reached(map.bucket_count())
+  }
+}
+
+// `steps` doesn't count any that come after the one that finishes.
+pub data Walked { cells: List<Located>, steps: Int, is_finished: Bool }
+pub data Saved { save: Save, steps: Int, is_finished: Bool }
+
+// Begins a walk, and takes any turns.
+pub fn walk_between_stores(edit map: GridTable, turns: [Turn]) -> Walked {
+  claim succeeds and has_no_point_twice(result.cells)
   claim succeeds and every point: Point {
-    if result.1 and (old map).get(point) is not none { has_point(result.0, point) }
+    if result.is_finished and (old map).get(point) is not none { has_point(result.cells, point) }
   }
 
-  var walk = map.walk(), cells = List<Located>(), is_finished = false
+  claim succeeds and result.steps <= result.cells.size + map.bucket_count() + 1
+
+  var walk = map.walk(), cells = List<Located>(), steps = 0, is_finished = false
   for turn in turns {
-    invariant is_on_course(walk, cells, old map, map) and (walk.has_finished() or not is_finished)
+    invariant is_on_course(walk, cells, old map, map) and is_finished == walk.has_finished()
+    invariant is_on_time(walk, steps, cells.size, map)
 
     match turn {
       :store(point, cell) => map.put(point, cell)
@@ -47,34 +65,41 @@ pub fn walk_between_stores(edit map: GridTable, turns: [Turn]) -> (List<Located>
         spec before = walk
         step = walk.step(map, max_cells, max_buckets)
         proof a_step_has_each_point_once(map, before, walk, step.cells)
+        proof {
+          if not step.is_finished {
+            a_step_has_a_cell_or_reaches_a_chain(map, before, walk, step.cells.size)
+          }
+        }
+
         cells.extend(step.cells)
+        if not is_finished { steps += 1 }
         is_finished = step.is_finished
       }
     }
   }
 
-  (cells, is_finished)
+  Walked { cells, steps, is_finished }
 }
 
 // Does the same with a save, whose bytes go to a loader.
-pub fn save_between_stores(
-  edit map: GridTable,
-  turns: [Turn],
-  edit loader: Loader,
-) -> (Save, Bool) {
+pub fn save_between_stores(edit map: GridTable, turns: [Turn], edit loader: Loader) -> Saved {
   proved require loader.given().size == 0
 
-  claim if succeeds { has_no_point_twice(result.0.cells) }
-  claim if succeeds { loader.given().size <= 14 * result.0.cells.size + 15 }
-  claim if succeeds and result.1 {
-    gives(runs_of(loader.given()), result.0.cells) and every point: Point {
-      (old map).get(point) is none or has_point(result.0.cells, point)
+  claim succeeds and has_no_point_twice(result.save.cells)
+  claim succeeds and loader.given().size <= 14 * result.save.cells.size + 15
+  claim if succeeds and result.is_finished {
+    gives(runs_of(loader.given()), result.save.cells) and every point: Point {
+      (old map).get(point) is none or has_point(result.save.cells, point)
     }
   }
 
-  var save = Save.new(map), is_finished = false
+  claim succeeds and result.steps <= result.save.cells.size + map.bucket_count() + 1
+
+  var save = Save.new(map), steps = 0, is_finished = false
   for turn in turns {
     invariant is_on_course(save.walk, save.cells, old map, map) and loader.given() == save.yielded
+    invariant is_finished == save.walk.has_finished()
+      and is_on_time(save.walk, steps, save.cells.size, map)
 
     match turn {
       :store(point, cell) => map.put(point, cell)
@@ -82,19 +107,22 @@ pub fn save_between_stores(
       :step(max_cells, max_buckets) => {
         spec before = save
         step = save.step(map, max_cells, max_buckets)
-        proof a_step_has_each_point_once(
-          map,
-          before.walk,
-          save.walk,
-          save.cells[before.cells.size..],
-        )
-        loader.add(step.bytes)
+        proof {
+          a_step_has_each_point_once(map, before.walk, save.walk, save.cells[before.cells.size..])
+          if not step.is_finished {
+            a_step_has_a_cell_or_reaches_a_chain(map, before.walk, save.walk, step.cell_count)
+          }
+        }
+
+        // The claims hold even if the loader refuses these bytes, in which case `finish` does too.
+        loader.add(step.bytes) catch _ {}
+        if not is_finished { steps += 1 }
         is_finished = step.is_finished
       }
     }
   }
 
-  (save, is_finished)
+  Saved { save, steps, is_finished }
 }
 
 // Loads a finished save. If that gives a table, it has just the cells and records that were saved.
@@ -106,62 +134,8 @@ pub fn save_and_load(edit map: GridTable, turns: [Turn], seed: u64) -> (Save, Gr
   }
 
   var loader = Loader.new(seed)
-  (save, is_finished) = save_between_stores(edit map, turns, edit loader)
-  if is_finished { (save, loader.finish()) } else { none }
-}
-
-// Takes any turns of a walk until it finishes. Returns its steps, and the cells that they handed
-// over.
-pub fn count_steps_of_walk(edit map: GridTable, turns: [Turn]) -> (Int, Int) {
-  claim succeeds and result.0 <= result.1 + map.bucket_count() + 1
-
-  var walk = map.walk(), steps = 0, cells = 0
-  for turn in turns {
-    invariant walk.is_for(map) and steps <= cells + walk.chains_reached(map.bucket_count())
-
-    match turn {
-      :store(point, cell) => map.put(point, cell)
-      :restart => map.restart_most_touched()
-      :step(max_cells, max_buckets) => {
-        spec before = walk
-        step = walk.step(map, max_cells, max_buckets)
-        steps += 1
-        cells += step.cells.size
-        if step.is_finished { break }
-        proof gridtable.a_step_has_a_cell_or_reaches_a_chain(map, before, walk, step.cells.size)
-      }
-    }
-  }
-
-  (steps, cells)
-}
-
-// Does the same with a save.
-pub fn count_steps_of_save(edit map: GridTable, turns: [Turn]) -> (Int, Int) {
-  claim succeeds and result.0 <= result.1 + map.bucket_count() + 1
-
-  var save = Save.new(map), steps = 0, cells = 0
-  for turn in turns {
-    invariant save.walk.is_for(map)
-      and steps <= cells + save.walk.chains_reached(map.bucket_count())
-
-    match turn {
-      :store(point, cell) => map.put(point, cell)
-      :restart => map.restart_most_touched()
-      :step(max_cells, max_buckets) => {
-        spec before = save.walk
-        step = save.step(map, max_cells, max_buckets)
-        steps += 1
-        cells += step.cell_count
-        if step.is_finished { break }
-        proof gridtable.a_step_has_a_cell_or_reaches_a_chain(
-          map, before, save.walk, step.cell_count,
-        )
-      }
-    }
-  }
-
-  (steps, cells)
+  saved = save_between_stores(edit map, turns, edit loader)
+  if saved.is_finished { (saved.save, loader.finish()) } else { none }
 }
 
 // Begins a walk and a save on one table, and tries steps of both on any tables at all. Returns how
