@@ -86,13 +86,14 @@ pub fn save_between_stores(edit map: GridTable, turns: [Turn], edit loader: Load
   proved require loader.given().size == 0
 
   claim succeeds and has_no_point_twice(result.save.cells)
-  claim succeeds and loader.given().size <= 14 * result.save.cells.size + 15
   claim if succeeds and result.is_finished {
     gives(runs_of(loader.given()), result.save.cells) and every point: Point {
       (old map).get(point) is none or has_point(result.save.cells, point)
     }
   }
 
+  // These are the bounds on a save's size and its steps, just as README.md gives them.
+  claim succeeds and loader.given().size <= 14 * result.save.cells.size + 15
   claim succeeds and result.steps <= result.save.cells.size + map.bucket_count() + 1
 
   var save = Save.new(map), steps = 0, is_finished = false

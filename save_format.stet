@@ -13,6 +13,7 @@ const version: u8 = 1
 // A run begins with its count of cells, so a count of none marks the end.
 const end_mark: u16 = 0
 
+// These are for the code. Its claims have sizes of their own, as proofs/save_format.stet explains.
 const header_bytes = magic.size + 1
 const count_bytes = 2
 const run_header_bytes = count_bytes + 8
@@ -33,7 +34,7 @@ LoadError is Shown {
 }
 
 pub fn write_header(edit bytes: List<u8>) {
-  claim bytes.size == old bytes.size + 9
+  claim bytes.size == old bytes.size + stated_header
 
   bytes.extend(magic)
   bytes.push(version)
@@ -42,7 +43,7 @@ pub fn write_header(edit bytes: List<u8>) {
 // Writes cells in the order that they're given, in as few runs as that allows.
 pub fn write_cells(edit bytes: List<u8>, cells: [Located]) {
   claim has_added(old bytes, bytes, cells)
-  claim bytes.size <= old bytes.size + 14 * cells.size
+  claim bytes.size <= old bytes.size + stated_most_per_cell * cells.size
 
   var start = 0
   while start < cells.size {
@@ -77,7 +78,8 @@ fn first_run_size(cells: [Located]) -> Size {
 fn write_run(edit bytes: List<u8>, cells: [Located]) {
   proved require is_a_run(cells)
 
-  claim has_added(old bytes, bytes, cells) and bytes.size == old bytes.size + 10 + 4 * cells.size
+  claim has_added(old bytes, bytes, cells)
+    and bytes.size == old bytes.size + stated_run_header + stated_record * cells.size
 
   spec start = bytes.size
   bytes.put_le16(u16(cells.size))
@@ -93,7 +95,10 @@ fn write_run(edit bytes: List<u8>, cells: [Located]) {
   }
 
   spec run = bytes[start..]
-  prove every i, each in cells { number_at(run, 10 + 4 * i) == record_of(each.cell) }
+  prove every i, each in cells {
+    number_at(run, stated_run_header + stated_record * i) == record_of(each.cell)
+  }
+
   prove every located: Located { Int(run_has(run, located)) == times_listed(cells, located) } by {
     a_run_has_its_cells(run, cells, located)
   }
@@ -108,7 +113,7 @@ fn encode(cell: Cell) -> u32 {
 
 // `checksum` covers the save's earlier pieces, and `bytes` is its last.
 pub fn write_end(edit bytes: List<u8>, checksum: u32) {
-  claim bytes.size == old bytes.size + 6 and bytes[..old bytes.size] == old bytes
+  claim bytes.size == old bytes.size + stated_end and bytes[..old bytes.size] == old bytes
 
   bytes.put_le16(end_mark)
   bytes.put_le32(crc.crc32(checksum, bytes))
@@ -144,7 +149,7 @@ pub fn find_runs(bytes: [u8]) -> List<Run> fails LoadError {
   var runs = List<Run>(), at = header_bytes
   loop {
     invariant every located: Located {
-      times_found(runs, bytes, located) == times_saved(bytes[9..at], located)
+      times_found(runs, bytes, located) == times_saved(bytes[stated_header..at], located)
     }
 
     decreases bytes.size - at
@@ -155,7 +160,7 @@ pub fn find_runs(bytes: [u8]) -> List<Run> fails LoadError {
     run = read_run(bytes, at, count)
     runs.push(run)
     next = run.records_at + record_bytes * Int(count)
-    proof runs_join(bytes[9..at], bytes[at..next])
+    proof runs_join(bytes[stated_header..at], bytes[at..next])
     at = next
   }
 
@@ -168,11 +173,11 @@ pub fn find_runs(bytes: [u8]) -> List<Run> fails LoadError {
 fn read_run(bytes: [u8], at: Size, count: u16) -> Run fails LoadError {
   proved require at <= bytes.size and bytes.le16(at) == count and count > 0
 
-  spec end = at + 10 + 4 * Int(count)
+  spec end = at + stated_run_header + stated_record * Int(count)
 
   claim if succeeds {
     result.fits(bytes)
-      and result.records_at == at + 10
+      and result.records_at == at + stated_run_header
       and result.count == count
       and are_runs(bytes[at..end])
       and every located: Located {

@@ -1,7 +1,10 @@
 // A walk whose steps yield bytes.
 import crc
 import ./gridtable { GridTable, Limit, Located, Point, Walk, WrongTable }
-import ./save_format { gives, runs_of, write_cells, write_end, write_header }
+import ./save_format {
+  gives, runs_of, stated_empty_save, stated_header, stated_most_per_cell, write_cells, write_end,
+  write_header,
+}
 import ./storage/bucket { Bucket }
 
 type Stage = unstarted | under_way | finished
@@ -15,10 +18,13 @@ pub type Save {
 }
   claim match @stage {
     :unstarted => @yielded.size == 0 and @cells.size == 0
-    :under_way => @yielded.size >= 9 and gives(@yielded[9..], @cells)
+    :under_way => @yielded.size >= stated_header and gives(@yielded[stated_header..], @cells)
     :finished => @walk.has_finished() and gives(runs_of(@yielded), @cells)
   }
-  claim @yielded.size <= 14 * @cells.size + if @stage is :finished { 15 } else { 9 }
+  // The sizes are README.md's and not the code's, as proofs/save_format.stet explains.
+  claim @yielded.size
+    <= stated_most_per_cell * @cells.size
+      + if @stage is :finished { stated_empty_save } else { stated_header }
 
 pub data SaveStep { bytes: List<u8>, cell_count: Size, buckets_read: Int, is_finished: Bool }
 
@@ -81,7 +87,7 @@ pub fn Save.step(edit self, map: GridTable, max_cells: Limit, max_buckets: Limit
   @cells = proof_only(@cells + step.cells)
   @yielded = proof_only(@yielded + bytes)
   proof {
-    if @stage is :under_way { save_format.runs_join((old @yielded)[9..], runs) }
+    if @stage is :under_way { save_format.runs_join((old @yielded)[stated_header..], runs) }
   }
 
   @checksum = crc.crc32(@checksum, bytes)

@@ -2,6 +2,17 @@
 // them.
 part of save_format
 
+// The sizes in bytes that README.md states. Claims use these and never the code's constants, since
+// a mistake in one of those would change a claim along with its code, and leave it true.
+pub const stated_header = 9   // "GRIDSAVE" and the version
+const stated_run_header = 10  // a count of cells, an x and a y
+const stated_record = 4
+const stated_end = 6  // a count of zero, and the checksum
+
+// At worst, each cell has a run to itself.
+pub const stated_most_per_cell = stated_run_header + stated_record
+pub const stated_empty_save = stated_header + stated_end
+
 spec fn number_at(bytes: [u8], at: Int) -> u32 {
   if at < 0 or at + 4 > bytes.size { return 0 }
   u32(
@@ -26,7 +37,7 @@ spec fn first_point_of(run: [u8]) -> Point {
 
 // The size of the whole run that some bytes begin with, or 0 if there's none.
 spec fn run_size(bytes: [u8]) -> Int {
-  size = 10 + 4 * count_of(bytes)
+  size = stated_run_header + stated_record * count_of(bytes)
   if count_of(bytes) > 0 and size <= bytes.size { size } else { 0 }
 }
 
@@ -37,7 +48,7 @@ spec fn run_has(run: [u8], located: Located) -> Bool {
   number = Int(place_of(located.point)) - Int(place_of(first))
   key_of(located.point) == key_of(first)
     and 0 <= number < count_of(run)
-    and number_at(run, 10 + 4 * number) == record_of(located.cell)
+    and number_at(run, stated_run_header + stated_record * number) == record_of(located.cell)
 }
 
 pub spec fn are_runs(bytes: [u8]) -> Bool {
@@ -57,7 +68,7 @@ pub spec fn times_saved(runs: [u8], located: Located) -> Int {
 
 // What's between a save's header and its end mark.
 pub spec fn runs_of(save: [u8]) -> [u8] {
-  if save.size < 15 { [] } else { save[9..save.size - 6] }
+  if save.size < stated_empty_save { [] } else { save[stated_header..save.size - stated_end] }
 }
 
 // Whether some bytes end with the CRC-32 of the rest.
@@ -128,7 +139,9 @@ spec fn is_a_run(cells: [Located]) -> Bool {
 
 proof fn a_run_has_its_cells(run: [u8], cells: [Located], located: Located) {
   require is_a_run(cells), count_of(run) == cells.size, first_point_of(run) == cells[0].point
-  require every i, each in cells { number_at(run, 10 + 4 * i) == record_of(each.cell) }
+  require every i, each in cells {
+    number_at(run, stated_run_header + stated_record * i) == record_of(each.cell)
+  }
 
   claim Int(run_has(run, located)) == times_listed(cells, located)
 
@@ -143,7 +156,7 @@ pub spec fn Run.has_below(self, end: Int, bytes: [u8], located: Located) -> Bool
   number = Int(place_of(located.point)) - Int(@first_place)
   key_of(located.point) == @key
     and 0 <= number < end
-    and number_at(bytes, @records_at + 4 * number) == record_of(located.cell)
+    and number_at(bytes, @records_at + stated_record * number) == record_of(located.cell)
 }
 
 pub spec fn times_found(runs: [Run], bytes: [u8], located: Located) -> Int {
@@ -153,5 +166,5 @@ pub spec fn times_found(runs: [Run], bytes: [u8], located: Located) -> Int {
 pub spec fn Run.fits(self, bytes: [u8]) -> Bool {
   is_corner(@key)
     and Int(@first_place) + @count <= 256
-    and @records_at + 4 * Int(@count) <= bytes.size
+    and @records_at + stated_record * Int(@count) <= bytes.size
 }
