@@ -122,28 +122,14 @@ pub fn Chains.longest(self) -> Int {
   @lengths.longest()
 }
 
+// Both this and `search` are inline, so a lookup doesn't pay for the answers that it drops.
 pub inline fn Chains.get(self, chain: Size, key: Key) -> Tile? {
   proved require chain < @heads.size
 
   claim @holds(chain, key, result)
   claim Bucket.find.calls.size <= @length(chain)
 
-  head = @heads.at(chain)
-  if head.find(key) is some(slot) { return head.tile(slot) }
-
-  var next = head.next()
-  spec var rest = @links[chain]
-  while next is some(link) {
-    invariant @is_only_in(chain, key, rest) and next == rest.first()
-    decreases rest.size
-
-    spec rest = rest[1..]
-    spill = @overflow.at(link)
-    if spill.find(key) is some(slot) { return spill.tile(slot) }
-    next = spill.next()
-  }
-
-  none
+  @search(chain, key).found?.tile
 }
 
 // Where an entry is in its chain. It's in the head if it's in no overflow bucket.
@@ -152,7 +138,7 @@ pub data Spot { spill: Link?, slot: Slot }
 pub data Found { spot: Spot, tile: Tile }
 pub data Search { found: Found?, touched: Int }
 
-// Does what `get` does, and also says where the entry is, and how many buckets were read.
+// Finds a key's tile in a chain, and says where its entry is, and how many buckets were read.
 pub inline fn Chains.search(self, chain: Size, key: Key) -> Search {
   proved require chain < @heads.size
 
