@@ -124,6 +124,13 @@ pub fn Lines.at(self, line: Line) -> read Listing {
   @listings.at(u32(line))
 }
 
+// Calls visit with each of a line's slots, blank or not. Unlike `at`, this checks at run time that
+// the line exists. It's only for `GridTable.each`, which is tested and has no proof to show that.
+pub fn Lines.each_slot<E>(self, line: Line, visit: fn(Place, Packed) fails E) fails E {
+  listing = @listings.at(u32(line))
+  for slot, place in listing.places { visit(place, listing.cells[slot]) }
+}
+
 pub spec fn Lines.is_in_use(self, line: Line) -> Bool {
   u32(line) < @listings.size and not @spares.has(line)
 }

@@ -148,19 +148,19 @@ fn Tiles.move_to_block(edit self, full: Line) -> Block {
   block
 }
 
-// Calls visit with each of the tile's cells, and with any blanks that it has room for.
+// Calls visit with each of the tile's cells, and with any blanks that it has room for. This serves
+// `GridTable.each`, which needs no order, so it reads a line just once. With `next_place`, `each`
+// would search the whole line again for every cell, and its cells would come in another order.
 pub fn Tiles.each_place<E>(self, tile: Tile, visit: fn(Place, Packed) fails E) fails E {
   match tile {
     :block(block) => for at in 0..cells_per_tile { visit(u8(at), @blocks.get(block, u8(at))) }
-    :line(line) => {
-      listing = @lines.listings.at(u32(line))
-      for slot, place in listing.places { visit(place, listing.cells[slot]) }
-    }
+    :line(line) => @lines.each_slot(line, visit)
     :lone(place, cell) => visit(place, cell)
   }
 }
 
-// Returns the first place, at or after `from`, where a tile has a cell.
+// Returns the first place, at or after `from`, where a tile has a cell. This serves a walk, which
+// can't use `each_place`: it has to stop partway, and go on from there after the tile has changed.
 pub fn Tiles.next_place(self, tile: Tile, from: Size) -> Place? {
   proved require @has(tile)
 
