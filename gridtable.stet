@@ -2,6 +2,11 @@
 //
 // It grows by linear hashing: when it's too full, an insertion splits just the next bucket in turn.
 // What it hashes are tiles of 16 by 16 cells, so cells that are close together share an entry.
+//
+// hashing.stet picks a tile's chain, and storage/chains.stet keeps the chains. A lone cell stays in
+// its tile's entry. Up to twelve are listed in a *line* of 64 bytes, and more get a *block* of 1 KB
+// (storage/tiles.stet). A split moves only entries, and all of these live in segments that never
+// move. recent.stet remembers the latest blocks, so most of a robot's operations touch no bucket.
 
 pub module
 
